@@ -2,3 +2,5 @@
 // serial port and the schedule.
 
 must not panic
+
+import ./rtu

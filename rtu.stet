@@ -1,0 +1,115 @@
+// Modbus RTU frames for reading registers. Numbers are sent high byte first, apart from the
+// checksum.
+//
+//   request   unit, function, first address (2 bytes), register count (2), checksum (2)
+//   reply     unit, function, byte count, the registers (2 bytes each), checksum (2)
+//   refusal   unit, function + 0x80, exception code, checksum (2)
+
+must not panic
+
+import crc
+
+pub const address_count = 65_536
+
+// The most registers that fit in one reply.
+export const max_registers = 125
+
+// The size in bytes of a refusal, which is the shortest reply that there is.
+export const refusal_size = 5
+
+// Unit 0 is a broadcast, which no device answers, and those above 247 are reserved.
+pub type Unit = Int where 1 <= it <= 247
+pub type Address = Int where 0 <= it < address_count
+pub type Count = Int where 1 <= it <= max_registers
+
+// A device has two banks of registers, each with its own addresses.
+pub table Bank | function: u8 {
+  holding      | 3
+  input        | 4
+}
+
+// A read of consecutive registers.
+pub data Query { unit: Unit, bank: Bank, start: Address, count: Count }
+  where start + count <= address_count
+
+pub type Answer = registers(List<u16>) | refused(u8)
+
+// Why some bytes aren't a reply to the request.
+pub type BadReply = too_short | bad_checksum | wrong_unit | wrong_function | wrong_size
+
+BadReply is Shown {
+  fn text(self) -> Text {
+    match self {
+      :too_short => "the reply is too short to be a Modbus frame"
+      :bad_checksum => "the reply's checksum is wrong"
+      :wrong_unit => "the reply is from another unit"
+      :wrong_function => "the reply is for another function"
+      :wrong_size => "the reply's size doesn't fit the request"
+    }
+  }
+}
+
+const crc_table = crc.Crc.of(0xa001)
+
+pub fn checksum(bytes: [u8]) -> u16 { u16.wrap(crc_table.update_raw(0xffff, bytes)) }
+
+pub fn Query.frame(self) -> [u8; 8] {
+  claim result[0] == @unit and result[1] == if @bank is :holding { 3 } else { 4 }
+  claim result[2] * 256 + result[3] == @start and result[4] * 256 + result[5] == @count
+  claim is_intact(result)
+
+  var frame = [u8(@unit), @bank.function, 0, 0, 0, 0, 0, 0]
+  frame.store_be16(2, u16(@start))
+  frame.store_be16(4, u16(@count))
+  frame.store_le16(6, checksum(frame[..6]))
+  frame
+}
+
+pub fn Query.reply_size(self) -> Size { 5 + 2 * @count }
+
+pub fn Query.read_reply(self, reply: [u8]) -> Answer fails BadReply {
+  claim succeeds == (is_answer(self, reply) or is_refusal(self, reply))
+  claim if succeeds and result is :refused(code) { is_refusal(self, reply) and code == reply[2] }
+  claim if succeeds and result is :registers(words) {
+    is_answer(self, reply)
+      and words.size == @count
+      and every i in 0..@count { words[i] == reply[3 + 2 * i] * 256 + reply[4 + 2 * i] }
+  }
+
+  if reply.size < refusal_size { fail :too_short }
+
+  // The checksum comes first, since the other bytes mean nothing if it's wrong.
+  end = reply.size - 2
+  if reply.load_le16(end) != checksum(reply[..end]) { fail :bad_checksum }
+  if reply[0] != @unit { fail :wrong_unit }
+
+  if reply[1] == @bank.function + 0x80 {
+    if reply.size != refusal_size { fail :wrong_size }
+    return :refused(reply[2])
+  }
+
+  if reply[1] != @bank.function { fail :wrong_function }
+  if reply.size != @reply_size() or reply[2] != 2 * @count { fail :wrong_size }
+  :registers(List.filled_by(@count, i => reply.load_be16(3 + 2 * i)))
+}
+
+// Whether the frame ends with the checksum of the rest of it.
+pub spec fn is_intact(frame: [u8]) -> Bool {
+  4 <= frame.size <= 256
+    and frame[frame.size - 2] + frame[frame.size - 1] * 256 == checksum(frame[..frame.size - 2])
+}
+
+pub spec fn is_answer(query: Query, reply: [u8]) -> Bool {
+  reply.size == 5 + 2 * query.count
+    and is_intact(reply)
+    and reply[0] == query.unit
+    and reply[1] == (if query.bank is :holding { 0x03 } else { 0x04 })
+    and reply[2] == 2 * query.count
+}
+
+pub spec fn is_refusal(query: Query, reply: [u8]) -> Bool {
+  reply.size == 5
+    and is_intact(reply)
+    and reply[0] == query.unit
+    and reply[1] == (if query.bank is :holding { 0x83 } else { 0x84 })
+}
