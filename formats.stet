@@ -1,0 +1,206 @@
+// How a reading is stored in its registers, and how to turn those registers into its value.
+
+must not panic
+
+pub type Format = integer(Integer) | float(Float) | flag(Flag) | text(Characters)
+
+pub data Integer {
+  encoding: Encoding,
+  word_order: Order = :high_first,
+  scale: Scale = Scale {},
+  // The codes that mean that the sensor is absent, before scaling and with the words in order. Each
+  // may be written signed or unsigned, so 0x8000 and -32768 are the same 16-bit code.
+  missing: List<Int> = [],
+}
+
+pub table Encoding | registers: Size | patterns: Size | is_signed: Bool {
+  uint16           | 1               | 0x1_0000       | false
+  int16            | 1               | 0x1_0000       | true
+  uint32           | 2               | 0x1_0000_0000  | false
+  int32            | 2               | 0x1_0000_0000  | true
+}
+
+// An IEEE 754 single, in two registers.
+pub data Float {
+  word_order: Order = :high_first,
+  scale: Scale = Scale {},
+  // The numbers that mean that the sensor is absent, before scaling. They're compared bit for bit.
+  // NaNs and infinities always mean that, and needn't be listed.
+  missing: List<F32> = [],
+}
+
+// One bit of a register.
+pub data Flag {
+  // From 0, the least significant, to 15.
+  bit: Int,
+  // The values of the whole register that mean that the sensor is absent, signed or unsigned.
+  missing: List<Int> = [],
+}
+
+// ASCII or UTF-8, two bytes to a register. It ends at the first zero byte, if it has one, and
+// spaces at its end are padding.
+pub data Characters { registers: Int, byte_order: Order = :high_first }
+
+// Which half of a 32-bit number, or of a register of text, comes first.
+pub type Order = high_first | low_first
+
+// A measurement is (raw * multiplier + offset) / divisor. These are whole numbers so that only the
+// division rounds: 217 tenths is then the double 21.7, which 217 * 0.1 isn't.
+pub data Scale { multiplier: Int = 1, offset: Int = 0, divisor: Int = 1 }
+
+pub type Value =
+  | absent  // The device sent a missing-value code.
+  | measurement(F64)
+  | flag(Bool)
+  | text(Text)
+  | garbled  // The registers of a text aren't valid UTF-8.
+
+pub fn Format.registers(self) -> Int {
+  match self {
+    :integer(integer) => integer.encoding.registers
+    :float(_) => 2
+    :flag(_) => 1
+    :text(characters) => characters.registers
+  }
+}
+
+// A mistake in a format.
+pub type Flaw = bad_scale | bad_missing_code | bad_bit | bad_text_size
+
+pub fn Format.flaw(self) -> Flaw? {
+  claim (result is none) == @is_sound()
+
+  match self {
+    :integer(integer) => {
+      if not integer.scale.is_usable() { return :bad_scale }
+      if not all_fit(integer.missing, integer.encoding.patterns) { return :bad_missing_code }
+    }
+    :float(float) => if not float.scale.is_usable() { return :bad_scale }
+    :flag(flag) => {
+      if not 0 <= flag.bit <= 15 { return :bad_bit }
+      if not all_fit(flag.missing, 0x1_0000) { return :bad_missing_code }
+    }
+    :text(characters) => if characters.registers < 1 { return :bad_text_size }
+  }
+
+  none
+}
+
+// A C caller who leaves the scale out gets zeros, which would make every measurement 0 or a NaN.
+fn Scale.is_usable(self) -> Bool { @multiplier != 0 and @divisor != 0 }
+
+// A code that the registers can't hold is a slip in the map, and the real code would get through.
+fn all_fit(codes: [Int], patterns: Size) -> Bool {
+  codes.all(code => -patterns / 2 <= code < patterns)
+}
+
+pub spec fn Format.is_sound(self) -> Bool {
+  match self {
+    :integer(integer) => {
+      integer.scale.multiplier != 0
+        and integer.scale.divisor != 0
+        and every code in integer.missing {
+          if integer.encoding is :uint16 | :int16 {
+            -0x8000 <= code <= 0xffff
+          } else {
+            -0x8000_0000 <= code <= 0xffff_ffff
+          }
+        }
+    }
+    :float(float) => float.scale.multiplier != 0 and float.scale.divisor != 0
+    :flag(flag) => 0 <= flag.bit <= 15 and every code in flag.missing { -0x8000 <= code <= 0xffff }
+    :text(characters) => characters.registers >= 1
+  }
+}
+
+pub fn Format.decode(self, words: [u16]) -> Value {
+  proved require @is_sound() and words.size == @registers()
+  claim (result is :absent) == @says_absent(words)
+
+  match self {
+    :integer(integer) => integer.decode(words)
+    :float(float) => float.decode(words)
+    :flag(flag) => flag.decode(words[0])
+    :text(characters) => characters.decode(words)
+  }
+}
+
+fn Integer.decode(self, words: [u16]) -> Value {
+  proved require words.size == @encoding.registers
+
+  bits = if words.size == 1 { Int(words[0]) } else { Int(join(words[0], words[1], @word_order)) }
+  patterns = @encoding.patterns
+  if is_listed(@missing, bits, patterns) { return :absent }
+
+  raw = if @encoding.is_signed and bits >= patterns / 2 { bits - patterns } else { bits }
+  :measurement(@scale.apply(F64(raw)))
+}
+
+fn Float.decode(self, words: [u16]) -> Value {
+  proved require words.size == 2
+
+  bits = join(words[0], words[1], @word_order)
+
+  // The exponent is all ones in a NaN or an infinity.
+  if (bits >> 23) & 0xff == 0xff or @missing.any(code => code.bits() == bits) { return :absent }
+  :measurement(@scale.apply(F64(F32.from_bits(bits))))
+}
+
+fn Flag.decode(self, word: u16) -> Value {
+  proved require 0 <= @bit <= 15
+
+  if is_listed(@missing, word, 0x1_0000) { return :absent }
+  :flag((word >> @bit) & 1 == 1)
+}
+
+fn Characters.decode(self, words: [u16]) -> Value {
+  var bytes = List<u8>()
+  for word in words {
+    match @byte_order {
+      :high_first => bytes.put_be16(word)
+      :low_first => bytes.put_le16(word)
+    }
+  }
+
+  text = bytes[..bytes.find_or_end(0)].trim_end_chars(" ").utf8() else return :garbled
+  :text(text)
+}
+
+fn join(first: u16, second: u16, order: Order) -> u32 {
+  match order {
+    :high_first => u32(first) * 0x1_0000 + second
+    :low_first => u32(second) * 0x1_0000 + first
+  }
+}
+
+fn is_listed(codes: [Int], bits: Size, patterns: Size) -> Bool {
+  codes.any(code => code == bits or code == bits - patterns)
+}
+
+fn Scale.apply(self, raw: F64) -> F64 { (raw * F64(@multiplier) + F64(@offset)) / F64(@divisor) }
+
+// Whether the registers hold a code which means that the sensor is absent.
+pub spec fn Format.says_absent(self, words: [u16]) -> Bool {
+  if words.size != @registers() { return false }
+  match self {
+    :integer(integer) => {
+      if integer.encoding is :uint16 | :int16 {
+        any code in integer.missing { code.floor_mod(0x1_0000) == words[0] }
+      } else {
+        any code in integer.missing {
+          code.floor_mod(0x1_0000_0000) == long_word(words[0], words[1], integer.word_order)
+        }
+      }
+    }
+    :float(float) => {
+      bits = long_word(words[0], words[1], float.word_order)
+      bits % 0x8000_0000 >= 0x7f80_0000 or any code in float.missing { code.bits() == bits }
+    }
+    :flag(flag) => any code in flag.missing { code.floor_mod(0x1_0000) == words[0] }
+    :text(_) => false
+  }
+}
+
+spec fn long_word(first: Int, second: Int, order: Order) -> Int {
+  if order is :high_first { first * 65_536 + second } else { first + second * 65_536 }
+}

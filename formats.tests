@@ -1,0 +1,112 @@
+fn integer(
+  encoding: Encoding,
+  word_order: Order = :high_first,
+  scale: Scale = Scale {},
+  missing: [Int] = [],
+) -> Format {
+  :integer(Integer { encoding, word_order, scale, missing })
+}
+
+fn float(word_order: Order = :high_first, missing: [F32] = []) -> Format {
+  :float(Float { word_order, missing })
+}
+
+fn text(words: [u16], byte_order: Order = :high_first) -> Value {
+  Format.text(Characters { registers: words.size, byte_order }).decode(words)
+}
+
+test "integers at the ends of their ranges" {
+  expect integer(:uint16).decode([0xffff]) == :measurement(65_535.0)
+  expect integer(:int16).decode([0x7fff]) == :measurement(32_767.0)
+  expect integer(:int16).decode([0x8000]) == :measurement(-32_768.0)
+  expect integer(:uint32).decode([0xffff, 0xfffe]) == :measurement(4_294_967_294.0)
+  expect integer(:int32).decode([0x7fff, 0xffff]) == :measurement(2_147_483_647.0)
+  expect integer(:int32).decode([0x8000, 0x0000]) == :measurement(-2_147_483_648.0)
+}
+
+test "any 32-bit integer reads back, in either word order" (n: i32) {
+  (high, low) = (u16.wrap(n >> 16), u16.wrap(n))
+  expect integer(:int32).decode([high, low]) == :measurement(F64(n))
+  expect integer(:int32, :low_first).decode([low, high]) == :measurement(F64(n))
+  expect integer(:uint32, :low_first).decode([low, high]) == :measurement(F64(u32.wrap(n)))
+}
+
+test "a count of tenths is the same double as the decimal that a person would write" (n: i16) {
+  written = "{n}e-1".to_float() else panic("this is a number")
+  tenths = integer(:int16, scale: Scale { divisor: 10 })
+  expect tenths.decode([u16.wrap(n)]) == :measurement(written)
+}
+
+test "the offset is added before the division" {
+  tenths_of_kelvin = Scale { multiplier: 10, offset: -27_315, divisor: 100 }
+  expect integer(:uint16, scale: tenths_of_kelvin).decode([2948]) == :measurement(21.65)
+  expect Format.float(Float { scale: tenths_of_kelvin }).decode([0x4538, 0x4000])
+    == :measurement(21.65)
+}
+
+test "floats, in either word order" {
+  expect float().decode([0x41ac, 0x0000]) == :measurement(21.5)
+  expect float(:low_first).decode([0x0000, 0xc1ac]) == :measurement(-21.5)
+}
+
+test "the largest float stays finite under the largest scale" {
+  scale = Scale { multiplier: Int.max_value(), offset: Int.max_value() }
+  expect Format.float(Float { scale }).decode([0x7f7f, 0xffff]) is :measurement(n) and n.is_finite()
+}
+
+test "a missing-value code matches whether it's written signed or unsigned" {
+  short = integer(each(:uint16, :int16), missing: [7, each(0x8000, -32_768)])
+  expect short.decode([0x8000]) == :absent
+  expect short.decode([0x8001]) is :measurement(_)
+  expect integer(:uint32, missing: [-1]).decode([0xffff, 0xffff]) == :absent
+}
+
+test "a code is compared before scaling, and after the words are put in order" {
+  tenths = integer(:int16, scale: Scale { divisor: 10 }, missing: [-999])
+  expect tenths.decode([u16.wrap(-999)]) == :absent
+  expect tenths.decode([u16.wrap(-9990)]) == :measurement(-999.0)
+
+  swapped = integer(:int32, :low_first, missing: [0x8000_0000])
+  expect swapped.decode([0x0000, 0x8000]) == :absent
+  expect swapped.decode([0x8000, 0x0000]) == :measurement(32_768.0)
+}
+
+test "a float is absent if it's listed, a NaN or an infinity" {
+  expect float(missing: [-999.9]).decode([0xc479, 0xf99a]) == :absent
+  expect float(missing: [-0.0]).decode([0x8000, 0]) == :absent
+  expect float(missing: [-0.0]).decode([0, 0]) == :measurement(0.0)
+  for high in [0x7f80, 0xff80, 0x7fc0, 0xffff] { expect float().decode([u16(high), 0]) == :absent }
+}
+
+test "a flag is its own bit and no other" {
+  for bit in 0..16 {
+    flag = Format.flag(Flag { bit })
+    expect flag.decode([u16(1 << bit)]) == :flag(true)
+    expect flag.decode([~u16(1 << bit)]) == :flag(false)
+  }
+}
+
+test "an absent module's status word raises no flags" {
+  expect Format.flag(Flag { bit: 3, missing: [0xffff] }).decode([0xffff]) == :absent
+}
+
+test "text" {
+  expect text([0x4865, 0x6e73]) == :text("Hens")
+  expect text([0x6548, 0x736e], :low_first) == :text("Hens")
+  expect text([0x2041, 0x2042, 0x2020]) == :text(" A B")
+  expect text([0x4120, 0x00ff, 0x4242]) == :text("A")
+  expect text([0x41c2, 0xb043]) == :text("A°C")
+  expect text([0, 0]) == :text("")
+  expect text([0xffff, 0xffff]) == :garbled
+}
+
+test "flaws" {
+  expect integer(:int16, scale: Scale { multiplier: 0 }).flaw() == :bad_scale
+  expect Format.float(Float { scale: Scale { divisor: 0 } }).flaw() == :bad_scale
+  expect integer(:int16, missing: [-0x8000, 0xffff]).flaw() is none
+  expect integer(:int16, missing: [0x1_0000]).flaw() == :bad_missing_code
+  expect integer(:int32, missing: [-0x8000_0001]).flaw() == :bad_missing_code
+  expect Format.flag(Flag { bit: 0, missing: [-0x8001] }).flaw() == :bad_missing_code
+  expect Format.flag(Flag { bit: each(-1, 16) }).flaw() == :bad_bit
+  expect Format.text(Characters { registers: 0 }).flaw() == :bad_text_size
+}
