@@ -1,0 +1,108 @@
+// A device's register map, as the caller describes it. Its numbers are plain Ints, so that a
+// mistake in one comes back to a C caller as a failure, where a ranged type would abort its
+// process.
+
+must not panic
+
+import ./formats { Flaw, Format }
+import ./rtu { Bank, address_count }
+
+pub data RegisterMap {
+  // The device's number on the bus, from 1 to 247.
+  unit: Int,
+  // The most registers that the device will send in one reply, from 1 to 125.
+  max_registers: Int,
+  // The addresses that no request may touch. They may overlap, and be in any order.
+  forbidden: List<AddressRange> = [],
+  // Readings may share registers, as the flags of a status word do.
+  readings: List<Reading>,
+}
+
+// Both ends are included.
+pub data AddressRange { bank: Bank, first: Int, last: Int }
+
+pub data Reading {
+  name: Text,
+  bank: Bank,
+  // The first register's address as it's sent, from 0 to 65535. A manual's 40001 is usually 0 here.
+  address: Int,
+  format: Format,
+}
+
+// The address after the reading's last register.
+pub fn Reading.end(self) -> Int {
+  proved require @is_sound()
+
+  @address + @format.registers()
+}
+
+pub type BadMap =
+  | bad_unit
+  | bad_limit
+  | bad_range(Size)  // Its index in `forbidden`.
+  | duplicate_name(Text)
+  | bad_address(Text)
+  | bad_format(BadFormat)
+
+pub data BadFormat { name: Text, flaw: Flaw }
+
+BadMap is Shown {
+  fn text(self) -> Text {
+    match self {
+      :bad_unit => "the unit isn't from 1 to 247"
+      :bad_limit => "max_registers isn't from 1 to 125"
+      :bad_range(index) => "forbidden[{index}] is backward, or outside 0 to 65535"
+      :duplicate_name(name) => "two readings are named {name}"
+      :bad_address(name) => "{name} has a register outside 0 to 65535"
+      :bad_format(bad) => "{bad.name} {describe(bad.flaw)}"
+    }
+  }
+}
+
+table describe(flaw: Flaw) -> Str {
+  :bad_scale        => "has a multiplier or a divisor of 0"
+  :bad_missing_code => "has a missing-value code that its registers can't hold"
+  :bad_bit          => "has a bit that isn't from 0 to 15"
+  :bad_text_size    => "is a text of less than one register"
+}
+
+pub fn RegisterMap.check(self) fails BadMap {
+  claim succeeds == @is_sound()
+
+  if not 1 <= @unit <= 247 { fail :bad_unit }
+  if not 1 <= @max_registers <= rtu.max_registers { fail :bad_limit }
+  for index, range in @forbidden {
+    if not 0 <= range.first <= range.last < address_count { fail :bad_range(index) }
+  }
+
+  var names = Set<Text>()
+  for at, reading in @readings {
+    invariant every name in names { any i in 0..at { @readings[i].name == name } }
+    invariant every i in 0..at { names.has(@readings[i].name) }
+
+    reading.check()
+    if names.has(reading.name) { fail :duplicate_name(reading.name) }
+    names.add(reading.name)
+  }
+}
+
+fn Reading.check(self) fails BadMap {
+  claim succeeds == @is_sound()
+
+  if @format.flaw() is some(flaw) { fail :bad_format(BadFormat { name: @name, flaw }) }
+  if not 0 <= @address <= address_count - @format.registers() { fail :bad_address(@name) }
+}
+
+pub spec fn RegisterMap.is_sound(self) -> Bool {
+  1 <= @unit <= 247
+    and 1 <= @max_registers <= 125
+    and every range in @forbidden { 0 <= range.first <= range.last <= 65_535 }
+    and every reading in @readings { reading.is_sound() }
+    and every j in 0..@readings.size {
+      every i in 0..j { @readings[i].name != @readings[j].name }
+    }
+}
+
+pub spec fn Reading.is_sound(self) -> Bool {
+  @format.is_sound() and @address >= 0 and @address + @format.registers() <= 65_536
+}
