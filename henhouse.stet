@@ -3,4 +3,4 @@
 
 must not panic
 
-import ./rtu
+import ./request

@@ -77,7 +77,10 @@ pub fn RegisterMap.check(self) fails BadMap {
 
   var names = Set<Text>()
   for at, reading in @readings {
-    invariant every name in names { any i in 0..at { @readings[i].name == name } }
+    invariant every name in names {
+      any i in 0..at { @readings[i].name == name }
+    }
+
     invariant every i in 0..at { names.has(@readings[i].name) }
 
     reading.check()

@@ -1,0 +1,105 @@
+// One request together with the readings that it fetches, so that its reply can be decoded.
+
+must not panic
+
+import ./formats { Value }
+import ./register_map { Reading }
+import ./rtu { BadReply, Query }
+
+// It keeps its own copy of what it needs from the map, and never changes, so it can be sent again
+// at every poll.
+pub type Request { pub readonly query: Query, pub readonly readings: List<Reading> }
+  // No value is split between two requests.
+  claim every reading in @readings { holds(@query, reading) }
+
+pub spec fn holds(query: Query, reading: Reading) -> Bool {
+  reading.is_sound()
+    and reading.bank == query.bank
+    and query.start <= reading.address
+    and reading.address + reading.format.registers() <= query.start + query.count
+}
+
+pub data Sample { name: Text, value: Value }
+
+pub type Reply =
+  | samples(List<Sample>)  // One for each of the request's readings, in order of address.
+  | refused(u8)            // The device's exception code.
+
+pub fn Request.new(query: Query, readings: [Reading]) -> Request {
+  proved require every reading in readings { holds(query, reading) }
+  claim result.query == query and identical(result.readings, readings)
+
+  Request { query, readings }
+}
+
+// Returns the bytes to send, with their checksum.
+export fn Request.frame(self) -> [u8; 8] {
+  claim result[0] == @query.unit and result[1] == if @query.bank is :holding { 3 } else { 4 }
+  claim result[2] * 256 + result[3] == @query.start and result[4] * 256 + result[5] == @query.count
+  claim rtu.is_intact(result)
+
+  @query.frame()
+}
+
+// Returns how many bytes the device sends back, unless it refuses.
+export fn Request.reply_size(self) -> Size { @query.reply_size() }
+
+// Returns the names of the readings that this request fetches, which are the ones that go without a
+// value if it's refused or unanswered.
+export fn Request.names(self) -> List<Text> { @readings.map(reading => reading.name) }
+
+// Checks a complete reply against this request, and decodes it. A reply doesn't say which addresses
+// it's from, so discard any late bytes on the line before you send a request.
+export fn Request.decode(self, reply: [u8]) -> Reply fails BadReply {
+  claim succeeds == (rtu.is_answer(@query, reply) or rtu.is_refusal(@query, reply))
+  claim if succeeds and result is :refused(code) {
+    rtu.is_refusal(@query, reply) and code == reply[2]
+  }
+
+  claim if succeeds and result is :samples(samples) {
+    rtu.is_answer(@query, reply)
+      and samples.size == @readings.size
+      and every i, reading in @readings {
+        samples[i].name == reading.name
+          and (samples[i].value is :absent)
+            == reading.format.says_absent(registers_of(reading, @query, reply))
+      }
+  }
+
+  match @query.read_reply(reply) {
+    :refused(code) => :refused(code)
+    :registers(words) => :samples(@readings.map(reading => sample(reading, @query, words)))
+  }
+}
+
+fn sample(reading: Reading, query: Query, words: [u16]) -> Sample {
+  proved require holds(query, reading) and words.size == query.count
+
+  own_words = words[reading.address - query.start..reading.end() - query.start]
+  Sample { name: reading.name, value: reading.format.decode(own_words) }
+}
+
+// The reading's registers, straight from the bytes of the reply.
+spec fn registers_of(reading: Reading, query: Query, reply: [u8]) -> [u16] {
+  first_byte = 3 + 2 * (reading.address - query.start)
+  range_list(0, reading.format.registers()).map(i => reply.be16(first_byte + 2 * i) else 0)
+}
+
+// Returns the Modbus standard's name for an exception code.
+export fn refusal_text(code: u8) -> Text {
+  match code {
+    1 => "illegal function"
+    2 => "illegal data address"
+    3 => "illegal data value"
+    4 => "server device failure"
+    5 => "acknowledge"
+    6 => "server device busy"
+    8 => "memory parity error"
+    10 => "gateway path unavailable"
+    11 => "gateway target device failed to respond"
+    else => "exception code {code}"
+  }
+}
+
+// Returns a message for a log.
+export fn bad_reply_text(problem: BadReply) -> Text { "{problem}" }

@@ -1,0 +1,52 @@
+import ./formats { Characters, Flag, Format, Integer, Scale }
+import ./helpers { with_checksum }
+
+fn input(name: Str, address: Int, format: Format) -> Reading {
+  Reading { name, bank: :input, address, format }
+}
+
+fn example() -> Request {
+  tenths = Integer { encoding: :int16, scale: Scale { divisor: 10 }, missing: [0x8000] }
+  readings = [
+    input("inside", 100, :integer(tenths)),
+    input("outside", 101, :integer(tenths)),
+    input("eggs", 103, :integer(Integer { encoding: :uint32, word_order: :low_first })),
+    input("fan", 105, :flag(Flag { bit: 0 })),
+    input("alarm", 105, :flag(Flag { bit: 9 })),
+    input("house", 106, :text(Characters { registers: 1 })),
+  ]
+
+  Request(Query { unit: 9, bank: :input, start: 100, count: 7 }, readings)
+}
+
+test "a request says what to send, and what to expect" {
+  expect example().frame()[..] == with_checksum([9, 4, 0, 100, 0, 7])
+  expect example().reply_size() == 19
+  expect example().names() == ["inside", "outside", "eggs", "fan", "alarm", "house"]
+}
+
+test "each reading is decoded from its own registers" {
+  reply = with_checksum([9, 4, 14, 0xff, 0xf1, 0x80, 0, 0xde, 0xad, 0, 2, 0, 1, 2, 0, 'B', '2'])
+  expect example().decode(reply) == :samples([
+    Sample { name: "inside", value: :measurement(-1.5) },
+    Sample { name: "outside", value: :absent },
+    Sample { name: "eggs", value: :measurement(65_538.0) },
+    Sample { name: "fan", value: :flag(false) },
+    Sample { name: "alarm", value: :flag(true) },
+    Sample { name: "house", value: :text("B2") },
+  ])
+}
+
+test "a garbled text doesn't cost the other readings their values" {
+  reply = with_checksum([9, 4, 14, 0, 215, 0, 0, 0, 0, 0, 0, 0, 0, 0, 0, 0xff, 0xff])
+  :samples(samples) = example().decode(reply) else panic("this isn't a refusal")
+  expect samples[0].value == :measurement(21.5) and samples[5].value == :garbled
+}
+
+test "a refusal is an answer, and a bad reply is a failure" {
+  expect example().decode(with_checksum([9, 0x84, 2])) == :refused(2)
+  expect refusal_text(2) == "illegal data address"
+  expect refusal_text(200) == "exception code 200"
+  expect example().decode([9, 0x84, 2, 0, 0]) fails :bad_checksum
+  expect bad_reply_text(:bad_checksum) == "the reply's checksum is wrong"
+}
