@@ -81,3 +81,100 @@ test "a poll, from names to values" {
     :samples([Sample { name: "fan", value: :flag(true) }]),
   ]
 }
+
+// A device so small that readings and forbidden ranges often touch and overlap.
+type Place = Int where 0 <= it < 14
+type Width = Int where 1 <= it <= 4
+type Limit = Int where 1 <= it <= 8
+data Patch { bank: Bank, address: Place, width: Width }
+
+fn small_device(limit: Limit, patches: [Patch], gaps: [Patch]) -> RegisterMap {
+  readings = List.filled_by(min(patches.size, 8), i => {
+    span("r{i}", patches[i].address, patches[i].width, patches[i].bank)
+  })
+
+  ranges =
+    gaps.first_items(3).map(each => gap(each.address, each.address + each.width - 1, each.bank))
+  device(limit, readings, ranges)
+}
+
+fn is_allowed(map: RegisterMap, bank: Bank, start: Int, count: Int) -> Bool {
+  for address in start..start + count {
+    if map.forbidden.any(range => range.bank == bank and range.first <= address <= range.last) {
+      return false
+    }
+  }
+
+  count <= map.max_registers
+}
+
+fn is_inside(reading: Reading, bank: Bank, start: Int, count: Int) -> Bool {
+  :text(text) = reading.format else panic("a small device only has spans")
+  reading.bank == bank
+    and start <= reading.address
+    and reading.address + text.registers <= start + count
+}
+
+// Tries every combination of allowed requests. A set of readings is a number with a bit for each.
+fn fewest_requests(map: RegisterMap) -> Int? {
+  var choices = Set<Int>()
+  for bank in Bank.all {
+    for start in 0..17 {
+      for count in 1..=8 {
+        if not is_allowed(map, bank, start, count) { continue }
+        var fetched = 0
+        for i, reading in map.readings {
+          if is_inside(reading, bank, start, count) { fetched += 1 << i }
+        }
+
+        choices.add(fetched)
+      }
+    }
+  }
+
+  var reached = Set.of([0])
+  for used in 0..=map.readings.size {
+    if reached.has((1 << map.readings.size) - 1) { return used }
+    for before in reached.keys() { reached.extend(choices.map(fetched => before | fetched)) }
+  }
+
+  none
+}
+
+fn expect_best_plan(map: RegisterMap) {
+  fewest = fewest_requests(map) else {
+    expect plan_all(map) fails :too_wide(_) | :forbidden(_)
+    return
+  }
+
+  requests = plan_all(map)
+  expect requests.size == fewest
+  expect requests.flat_map(each => each.names()).sorted() == map.readings.map(each => each.name)
+  for request in requests {
+    (function, start, count) = on_wire(request)
+    bank: Bank = if function == 3 { :holding } else { :input }
+    expect is_allowed(map, bank, start, count)
+
+    // It holds its readings, and begins and ends with a register of one of them.
+    own = map.readings.filter(reading => request.names().has(reading.name))
+    expect own.all(reading => is_inside(reading, bank, start, count))
+    expect not own.all(reading => is_inside(reading, bank, start + 1, count - 1))
+    expect not own.all(reading => is_inside(reading, bank, start, count - 1))
+  }
+}
+
+test "a plan is as small as a search of all plans finds" (
+  limit: Limit,
+  patches: List<Patch>,
+  gaps: List<Patch>,
+) {
+  map = small_device(limit, patches, gaps)
+  expect_best_plan(map)
+
+  // Most maps have a reading that can't be fetched, so also try this one without those.
+  fetchable = map.readings.filter(reading => {
+    is_allowed(map, reading.bank, reading.address, reading.format.registers())
+  })
+
+  expect_best_plan(RegisterMap { ..map, readings: fetchable })
+}
