@@ -32,15 +32,54 @@ export fn plan_error_text(problem: PlanError) -> Text { "{problem}" }
 // Returns the fewest requests that fetch the wanted readings: those for holding registers and then
 // those for input registers, each in order of address.
 export fn plan(map: RegisterMap, wanted: [Text]) -> List<Request> fails PlanError {
+  claim succeeds
+    == (map.is_sound() and all_known(map.readings, wanted) and every reading in map.readings {
+      if wanted.has(reading.name) { can_fetch(map, reading) }
+    })
+
+  // No request exceeds the device's limit or touches a forbidden address.
+  claim if succeeds {
+    every request in result { is_safe(map, request.query) }
+  }
+
+  // The requests have the wanted readings as the map describes them, and no others.
+  claim if succeeds {
+    every reading in map.readings {
+      if wanted.has(reading.name) { fetches(result, reading) }
+    }
+  }
+
+  claim if succeeds {
+    every request in result {
+      every reading in request.readings {
+        wanted.has(reading.name) and lists(map.readings, reading)
+      }
+    }
+  }
+
   map.check() catch problem { fail :bad_map(problem) }
   readings = select(map.readings, wanted)
   plan_bank(map, :holding, readings) + plan_bank(map, :input, readings)
 }
 
 fn select(readings: [Reading], wanted: [Text]) -> List<Reading> fails PlanError {
+  claim succeeds == all_known(readings, wanted)
+  claim if succeeds {
+    every reading in readings {
+      if wanted.has(reading.name) { lists(result, reading) }
+    }
+  }
+
+  claim if succeeds {
+    every reading in result { wanted.has(reading.name) and lists(readings, reading) }
+  }
+
   var known = Set<Text>(), chosen = Set<Text>()
   for reading in readings { known.add(reading.name) }
-  for name in wanted {
+  for at, name in wanted {
+    invariant every each in chosen { wanted.has(each) }
+    invariant every i in 0..at { chosen.has(wanted[i]) and known.has(wanted[i]) }
+
     if not known.has(name) { fail :unknown_name(name) }
     chosen.add(name)
   }
@@ -51,22 +90,66 @@ fn select(readings: [Reading], wanted: [Text]) -> List<Reading> fails PlanError 
 // Each request starts at the lowest reading that's left, and takes those after it until one doesn't
 // fit. Any later one that would have fit lies inside that one, so it costs no request of its own.
 fn plan_bank(map: RegisterMap, bank: Bank, wanted: [Reading]) -> List<Request> fails PlanError {
+  proved require map.is_sound() and every reading in wanted { reading.is_sound() }
+  claim succeeds == every reading in wanted {
+    if reading.bank == bank { can_fetch(map, reading) }
+  }
+
+  claim if succeeds {
+    every request in result { is_safe(map, request.query) }
+  }
+
+  claim if succeeds {
+    every reading in wanted {
+      if reading.bank == bank { fetches(result, reading) }
+    }
+  }
+
+  claim if succeeds {
+    every request in result {
+      every reading in request.readings { lists(wanted, reading) }
+    }
+  }
+
   readings = wanted.filter(reading => reading.bank == bank).sorted_by(reading => reading.address)
   ranges = map.forbidden.filter(range => range.bank == bank).sorted_by(range => range.first)
 
   var requests = List<Request>(), done = 0, next_range = 0
   while done < readings.size {
+    invariant 0 <= done <= readings.size and 0 <= next_range <= ranges.size
+    invariant every i in 0..next_range {
+      done == readings.size or ranges[i].last < readings[done].address
+    }
+
+    invariant every i in 0..done { can_fetch(map, readings[i]) }
+    invariant every i in 0..done { fetches(requests, readings[i]) }
+    invariant every request in requests { is_safe(map, request.query) }
+    invariant every request in requests {
+      every reading in request.readings { lists(wanted, reading) }
+    }
+
     first = readings[done]
     start = first.address
     if first.format.registers() > map.max_registers { fail :too_wide(first.name) }
 
-    while next_range < ranges.size and ranges[next_range].last < start { next_range += 1 }
+    while next_range < ranges.size and ranges[next_range].last < start {
+      invariant 0 <= next_range <= ranges.size
+        and every i in 0..next_range { ranges[i].last < start }
+
+      next_range += 1
+    }
+
     var limit = start + map.max_registers
     if ranges.get(next_range) is some(range) { limit = min(limit, range.first) }
     if first.end() > limit { fail :forbidden(first.name) }
 
     var end = first.end(), after = done + 1
     while after < readings.size and readings[after].end() <= limit {
+      invariant done < after <= readings.size and start < end <= min(limit, 65_536)
+      invariant every i in done..after {
+        readings[i].address + readings[i].format.registers() <= end
+      }
+
       end = max(end, readings[after].end())
       after += 1
     }
@@ -77,4 +160,35 @@ fn plan_bank(map: RegisterMap, bank: Bank, wanted: [Reading]) -> List<Request> f
   }
 
   requests
+}
+
+spec fn avoids(map: RegisterMap, bank: Bank, start: Int, count: Int) -> Bool {
+  every range in map.forbidden {
+    range.bank != bank or range.last < start or range.first >= start + count
+  }
+}
+
+spec fn is_safe(map: RegisterMap, query: Query) -> Bool {
+  query.unit == map.unit
+    and query.count <= map.max_registers
+    and avoids(map, query.bank, query.start, query.count)
+}
+
+spec fn can_fetch(map: RegisterMap, reading: Reading) -> Bool {
+  reading.format.registers() <= map.max_registers
+    and avoids(map, reading.bank, reading.address, reading.format.registers())
+}
+
+spec fn all_known(readings: [Reading], names: [Text]) -> Bool {
+  every name in names {
+    any reading in readings { reading.name == name }
+  }
+}
+
+spec fn lists(readings: [Reading], reading: Reading) -> Bool {
+  any other in readings { identical(other, reading) }
+}
+
+spec fn fetches(requests: [Request], reading: Reading) -> Bool {
+  any request in requests { lists(request.readings, reading) }
 }
