@@ -57,6 +57,9 @@ export fn plan(map: RegisterMap, wanted: [Text]) -> List<Request> fails PlanErro
     }
   }
 
+  // No plan is shorter, since each request's first reading needs a request of its own.
+  claim if succeeds { none_can_share(map, result) }
+
   map.check() catch problem { fail :bad_map(problem) }
   readings = select(map.readings, wanted)
   plan_bank(map, :holding, readings) + plan_bank(map, :input, readings)
@@ -111,6 +114,10 @@ fn plan_bank(map: RegisterMap, bank: Bank, wanted: [Reading]) -> List<Request> f
     }
   }
 
+  claim if succeeds {
+    none_can_share(map, result) and every request in result { request.query.bank == bank }
+  }
+
   readings = wanted.filter(reading => reading.bank == bank).sorted_by(reading => reading.address)
   ranges = map.forbidden.filter(range => range.bank == bank).sorted_by(range => range.first)
 
@@ -126,6 +133,12 @@ fn plan_bank(map: RegisterMap, bank: Bank, wanted: [Reading]) -> List<Request> f
     invariant every request in requests { is_safe(map, request.query) }
     invariant every request in requests {
       every reading in request.readings { lists(wanted, reading) }
+    }
+
+    invariant none_can_share(map, requests)
+      and every request in requests { request.query.bank == bank }
+    invariant every request in requests {
+      done == readings.size or are_apart(map, request.readings[0], readings[done])
     }
 
     first = readings[done]
@@ -191,4 +204,20 @@ spec fn lists(readings: [Reading], reading: Reading) -> Bool {
 
 spec fn fetches(requests: [Request], reading: Reading) -> Bool {
   any request in requests { lists(request.readings, reading) }
+}
+
+spec fn none_can_share(map: RegisterMap, requests: [Request]) -> Bool {
+  every request in requests { request.readings.size > 0 } and every j in 0..requests.size {
+    every i in 0..j {
+      are_apart(map, requests[i].readings[0], requests[j].readings[0])
+    }
+  }
+}
+
+// Whether no safe request reaches from the start of one reading to the end of a later one.
+spec fn are_apart(map: RegisterMap, earlier: Reading, later: Reading) -> Bool {
+  count = later.address + later.format.registers() - earlier.address
+  earlier.bank != later.bank
+    or count > map.max_registers
+    or not avoids(map, earlier.bank, earlier.address, count)
 }
