@@ -43,3 +43,6 @@ status=0
 $out/poll "$(printf '\377')" 2> $out/error.txt || status=$?
 test $status = 1
 grep -q "^poll: .*isn't of its type" $out/error.txt
+
+compile checks
+$out/checks

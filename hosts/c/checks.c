@@ -1,0 +1,152 @@
+// Tests the built library from C: a map that fills both banks, and noise on the line.
+#include <assert.h>
+#include <pthread.h>
+#include <stdio.h>
+#include <stdlib.h>
+#include <string.h>
+
+#include "controller.h"
+#include "henhouse.h"
+#include "literals.h"
+
+enum { ADDRESSES = 65536, NAME_SIZE = 8 };
+
+static Controller controller = {.unit = 247};
+
+static henhouse_ReplyOrBadReply ask(const henhouse_Request *request) {
+  uint8_t bytes[MAX_FRAME];
+  henhouse_U8Array8 frame = henhouse_Request_frame(request);
+  size_t size = exchange(&controller, frame.data, bytes);
+  assert((int64_t)size == henhouse_Request_reply_size(request));
+  return henhouse_Request_decode(request, (henhouse_Bytes){bytes, size});
+}
+
+// Asks for `bits` flags of every register that isn't forbidden, in a scrambled order, and checks
+// each one that comes back. A flag is named for its number, which gives its bank, address and bit.
+static void check_full_map(int max_registers, int bits, bool has_gaps, size_t expected_requests) {
+  size_t flags = (size_t)2 * ADDRESSES * bits, count = 0, range_count = 0;
+  char (*names)[NAME_SIZE] = calloc(flags, NAME_SIZE);
+  henhouse_Text *wanted = calloc(flags, sizeof *wanted);
+  henhouse_Reading *readings = calloc(flags, sizeof *readings);
+  henhouse_AddressRange *ranges = calloc(flags, sizeof *ranges);
+  bool *was_seen = calloc(flags, sizeof *was_seen);
+  assert(names && wanted && readings && ranges && was_seen);
+
+  controller.max_registers = max_registers;
+  for (size_t i = 0; i < flags; i++) {
+    int number = i * 40503 % flags;  // This visits each one, since `flags` is a power of two.
+    int bank = number % 2, address = number / 2 % ADDRESSES, bit = number / 2 / ADDRESSES;
+    henhouse_Bank its_bank = bank == HOLDING ? henhouse_Bank_holding : henhouse_Bank_input;
+    controller.registers[bank][address] = rand();
+    controller.is_forbidden[bank][address] = has_gaps && address % 2 == bank;
+    if (controller.is_forbidden[bank][address]) {
+      ranges[range_count++] = (henhouse_AddressRange){its_bank, address, address};
+      continue;
+    }
+
+    wanted[count] = (henhouse_Text){names[i], snprintf(names[i], NAME_SIZE, "%x", number), 0};
+    readings[count] = (henhouse_Reading){wanted[count], its_bank, address, FLAG(.bit = bit)};
+    count++;
+  }
+
+  henhouse_RegisterMap map = {247, max_registers, {ranges, range_count, 0}, {readings, count, 0}};
+  henhouse_RequestListOrPlanError plan = henhouse_plan(&map, (henhouse_TextSlice){wanted, count});
+  assert(plan.kind == henhouse_RequestListOrPlanError_ok && plan.ok.size == expected_requests);
+
+  // The requests mustn't point into the map.
+  memset(names, 0, flags * NAME_SIZE);
+  free(names), free(wanted), free(readings), free(ranges);
+
+  for (size_t i = 0; i < plan.ok.size; i++) {
+    henhouse_ReplyOrBadReply reply = ask(&plan.ok.data[i]);
+    assert(reply.kind == henhouse_ReplyOrBadReply_ok && reply.ok.kind == henhouse_Reply_samples);
+    for (size_t j = 0; j < reply.ok.samples.size; j++) {
+      henhouse_Sample sample = reply.ok.samples.data[j];
+      char name[NAME_SIZE];
+      snprintf(name, sizeof name, "%.*s", SHOW(sample.name));
+      int number = strtol(name, NULL, 16);
+      uint16_t word = controller.registers[number % 2][number / 2 % ADDRESSES];
+      assert(sample.value.kind == henhouse_Value_flag && !was_seen[number]);
+      assert(sample.value.flag == (word >> (number / 2 / ADDRESSES) & 1));
+      was_seen[number] = true;
+      count--;
+    }
+    henhouse_drop_Reply(&reply.ok);
+  }
+
+  assert(count == 0);
+  henhouse_drop_RequestList(&plan.ok);
+  free(was_seen);
+}
+
+// Decodes random frames of every size, most of them with a sound checksum and a plausible header.
+static void *decode_noise(void *request) {
+  uint8_t bytes[300];
+  unsigned seed = 1;
+  int accepted = 0;
+  for (int round = 0; round < 100000; round++) {
+    size_t size = round % 2 ? 13 : (size_t)round / 2 % sizeof bytes;
+    for (size_t i = 0; i < size; i++) bytes[i] = rand_r(&seed) >> 8;
+    if (rand_r(&seed) % 8) memcpy(bytes, (uint8_t[]){247, 3, 8}, 3);
+    if (size >= 2 && rand_r(&seed) % 8) seal(bytes, size - 2);
+
+    bool is_intact = frame_checksum(bytes, size) == 0 && size >= 5 && bytes[0] == 247;
+    bool is_data = is_intact && size == 13 && bytes[1] == 3 && bytes[2] == 8;
+    bool is_refusal = is_intact && size == 5 && bytes[1] == 0x83;
+    henhouse_ReplyOrBadReply reply = henhouse_Request_decode(request, (henhouse_Bytes){bytes, size});
+    assert((reply.kind == henhouse_ReplyOrBadReply_ok) == (is_data || is_refusal));
+    if (reply.kind != henhouse_ReplyOrBadReply_ok) continue;
+    accepted++;
+    henhouse_drop_Reply(&reply.ok);
+  }
+
+  assert(accepted > 30000);
+  return NULL;
+}
+
+static void check_noise_on_several_threads(void) {
+  henhouse_RegisterMap map = {
+      .unit = 247,
+      .max_registers = 4,
+      .readings = LIST(henhouse_Reading,
+                       {TEXT("text"), henhouse_Bank_holding, 0, CHARACTERS(.registers = 4)},
+                       {TEXT("float"), henhouse_Bank_holding, 1, FLOAT(.scale = DIVIDED_BY(3))}),
+  };
+  henhouse_RequestListOrPlanError plan =
+      henhouse_plan(&map, (henhouse_TextSlice)LIST(henhouse_Text, TEXT("text"), TEXT("float")));
+  assert(plan.kind == henhouse_RequestListOrPlanError_ok && plan.ok.size == 1);
+
+  pthread_t threads[4];
+  for (size_t i = 0; i < COUNT(threads); i++) {
+    if (pthread_create(&threads[i], NULL, decode_noise, &plan.ok.data[0]) != 0) abort();
+  }
+  for (size_t i = 0; i < COUNT(threads); i++) pthread_join(threads[i], NULL);
+  henhouse_drop_RequestList(&plan.ok);
+}
+
+// C leaves a field that isn't mentioned zero, whatever its default is in Stet.
+static void check_forgotten_scale(void) {
+  henhouse_RegisterMap map = {
+      .unit = 1,
+      .max_registers = 125,
+      .readings = LIST(henhouse_Reading, {TEXT("eggs"), henhouse_Bank_input, 0,
+                                          INTEGER(.encoding = henhouse_Encoding_uint16)}),
+  };
+  henhouse_RequestListOrPlanError plan = henhouse_plan(&map, (henhouse_TextSlice){NULL, 0});
+  assert(plan.kind == henhouse_RequestListOrPlanError_failed);
+
+  const char *expected = "bad register map: eggs has a multiplier or a divisor of 0";
+  henhouse_Text message = henhouse_plan_error_text(&plan.failed);
+  assert(message.size == strlen(expected) && memcmp(message.data, expected, message.size) == 0);
+  henhouse_drop_Text(&message);
+  henhouse_drop_PlanError(&plan.failed);
+}
+
+int main(void) {
+  check_forgotten_scale();
+  check_noise_on_several_threads();
+  check_full_map(1, 1, false, 2 * ADDRESSES);
+  check_full_map(125, 1, true, ADDRESSES);
+  check_full_map(125, 16, false, 2 * ((ADDRESSES + 124) / 125));
+  return EXIT_SUCCESS;
+}
