@@ -56,6 +56,15 @@ pub type Value =
   | garbled  // The registers of a text aren't valid UTF-8.
 
 pub fn Format.registers(self) -> Int {
+  // The claims about requests rely on this to say how far a value reaches.
+  claim if self is :integer(integer) {
+    result == if integer.encoding is :uint16 | :int16 { 1 } else { 2 }
+  }
+
+  claim if self is :float(_) { result == 2 }
+  claim if self is :flag(_) { result == 1 }
+  claim if self is :text(characters) { result == characters.registers }
+
   match self {
     :integer(integer) => integer.encoding.registers
     :float(_) => 2
