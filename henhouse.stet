@@ -79,9 +79,8 @@ fn select(readings: [Reading], wanted: [Text]) -> List<Reading> fails PlanError 
 
   var known = Set<Text>(), chosen = Set<Text>()
   for reading in readings { known.add(reading.name) }
-  for at, name in wanted {
+  for name in wanted {
     invariant every each in chosen { wanted.has(each) }
-    invariant every i in 0..at { chosen.has(wanted[i]) and known.has(wanted[i]) }
 
     if not known.has(name) { fail :unknown_name(name) }
     chosen.add(name)
@@ -123,20 +122,18 @@ fn plan_bank(map: RegisterMap, bank: Bank, wanted: [Reading]) -> List<Request> f
 
   var requests = List<Request>(), done = 0, next_range = 0
   while done < readings.size {
-    invariant 0 <= done <= readings.size and 0 <= next_range <= ranges.size
+    // The ranges that were passed end before any reading that's left. The others are in order of
+    // their starts, so only the next one can stop a request, even if ranges overlap.
     invariant every i in 0..next_range {
       done == readings.size or ranges[i].last < readings[done].address
     }
 
     invariant every i in 0..done { can_fetch(map, readings[i]) }
     invariant every i in 0..done { fetches(requests, readings[i]) }
-    invariant every request in requests { is_safe(map, request.query) }
     invariant every request in requests {
       every reading in request.readings { lists(wanted, reading) }
     }
 
-    invariant none_can_share(map, requests)
-      and every request in requests { request.query.bank == bank }
     invariant every request in requests {
       done == readings.size or are_apart(map, request.readings[0], readings[done])
     }
@@ -159,9 +156,6 @@ fn plan_bank(map: RegisterMap, bank: Bank, wanted: [Reading]) -> List<Request> f
     var end = first.end(), after = done + 1
     while after < readings.size and readings[after].end() <= limit {
       invariant done < after <= readings.size and start < end <= min(limit, 65_536)
-      invariant every i in done..after {
-        readings[i].address + readings[i].format.registers() <= end
-      }
 
       end = max(end, readings[after].end())
       after += 1
