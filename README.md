@@ -29,7 +29,7 @@ hosts/c/poll.c polls a pretend controller, and is the place to start from. dist/
 | integer | 1 or 2, signed or unsigned, in either word order | `(raw * multiplier + offset) / divisor`, as a double | the raw number is in `missing` |
 | float | 2, in either word order | the same | the raw number is in `missing`, a NaN or an infinity |
 | flag | one bit of 1 | true or false | the whole register is in `missing` |
-| text | any number, in either byte order | its text, or `garbled` if it isn't UTF-8 | never |
+| text | up to the device's limit, in either byte order | its text, or `garbled` if it isn't UTF-8 | never |
 
 **Discard late bytes before you send a request.** A Modbus RTU reply doesn't say which addresses it's from, so nothing can tell it from the reply to another request of the same unit, bank and size.
 
