@@ -125,6 +125,10 @@ pub spec fn Format.is_sound(self) -> Bool {
 pub fn Format.decode(self, words: [u16]) -> Value {
   proved require @is_sound() and words.size == @registers()
   claim (result is :absent) == @says_absent(words)
+  claim @says_absent(words) or @says(words, result)
+
+  // One NaN or infinity would spoil every total and average that it went into.
+  claim if result is :measurement(number) { number.is_finite() }
 
   match self {
     :integer(integer) => integer.decode(words)
@@ -163,8 +167,12 @@ fn Flag.decode(self, word: u16) -> Value {
 }
 
 fn Characters.decode(self, words: [u16]) -> Value {
+  claim spells(words, @byte_order, result)
+
   var bytes = List<u8>()
-  for word in words {
+  for at, word in words {
+    invariant bytes == bytes_of(words[..at], @byte_order)
+
     match @byte_order {
       :high_first => bytes.put_be16(word)
       :low_first => bytes.put_le16(word)
@@ -186,7 +194,15 @@ fn is_listed(codes: [Int], bits: Size, patterns: Size) -> Bool {
   codes.any(code => code == bits or code == bits - patterns)
 }
 
-fn Scale.apply(self, raw: F64) -> F64 { (raw * F64(@multiplier) + F64(@offset)) / F64(@divisor) }
+fn Scale.apply(self, raw: F64) -> F64 {
+  claim if @divisor != 0 and raw.abs() <= 1e39 { result.is_finite() }
+
+  proof converts_in_range(@multiplier)
+  proof converts_in_range(@offset)
+  proof converts_in_range(@divisor)
+  prove @divisor == 0 or F64(@divisor) >= 1.0 or F64(@divisor) <= -1.0
+  (raw * F64(@multiplier) + F64(@offset)) / F64(@divisor)
+}
 
 // Whether the registers hold a code which means that the sensor is absent.
 pub spec fn Format.says_absent(self, words: [u16]) -> Bool {
@@ -210,6 +226,67 @@ pub spec fn Format.says_absent(self, words: [u16]) -> Bool {
   }
 }
 
+// Whether the registers stand for this value, given that they don't hold a missing-value code.
+pub spec fn Format.says(self, words: [u16], value: Value) -> Bool {
+  if not @is_sound() or words.size != @registers() { return false }
+  match self {
+    :integer(integer) => is_scaled(value, F64(whole_number(integer, words)), integer.scale)
+    :float(float) => {
+      single = F32.from_bits(u32(long_word(words[0], words[1], float.word_order)))
+      is_scaled(value, F64(single), float.scale)
+    }
+    :flag(flag) => value is :flag(is_set) and is_set == (words[0] / (1 << flag.bit) % 2 == 1)
+    :text(characters) => spells(words, characters.byte_order, value)
+  }
+}
+
+spec fn is_scaled(value: Value, raw: F64, scale: Scale) -> Bool {
+  value is :measurement(number)
+    and identical(number, (raw * F64(scale.multiplier) + F64(scale.offset)) / F64(scale.divisor))
+}
+
+// In two's complement, the top bit counts as negative.
+spec fn whole_number(integer: Integer, words: [u16]) -> Int {
+  first = Int(words.first() else 0)
+  long = long_word(first, words.last() else 0, integer.word_order)
+  match integer.encoding {
+    :uint16 => first
+    :int16 => first % 0x8000 - first / 0x8000 * 0x8000
+    :uint32 => long
+    :int32 => long % 0x8000_0000 - long / 0x8000_0000 * 0x8000_0000
+  }
+}
+
+spec fn spells(words: [u16], order: Order, value: Value) -> Bool {
+  bytes = without_end_spaces(before_zero(bytes_of(words, order)))
+  if is_utf8(bytes) { value is :text(text) and text.bytes == bytes } else { value is :garbled }
+}
+
+spec fn bytes_of(words: [u16], order: Order) -> [u8] {
+  last = words.last() else return []
+  (high, low) = (u8(last / 256), u8(last % 256))
+  bytes_of(words[..words.size - 1], order)
+    + if order is :high_first { [high, low] } else { [low, high] }
+}
+
+spec fn before_zero(bytes: [u8]) -> [u8] { bytes[..bytes.find(0) else bytes.size] }
+
+spec fn without_end_spaces(bytes: [u8]) -> [u8] {
+  claim result == bytes.trim_end_chars(" ")
+
+  if bytes.last() == ' ' { without_end_spaces(bytes[..bytes.size - 1]) } else { bytes }
+}
+
 spec fn long_word(first: Int, second: Int, order: Order) -> Int {
   if order is :high_first { first * 65_536 + second } else { first + second * 65_536 }
+}
+
+proof fn converts_in_range(n: Int) {
+  require -0x8000_0000_0000_0000 <= n <= 0x7fff_ffff_ffff_ffff
+  claim -1e19 <= F64(n) <= 1e19
+
+  // The prover only takes a range from limits that are narrower than Int's own.
+  prove if -0x7fff_ffff_ffff_ffff <= n <= 0x7fff_ffff_ffff_fffe { -1e19 <= F64(n) <= 1e19 }
+  prove if n == -0x8000_0000_0000_0000 { -1e19 <= F64(n) <= 1e19 }
+  prove if n == 0x7fff_ffff_ffff_ffff { -1e19 <= F64(n) <= 1e19 }
 }

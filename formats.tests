@@ -44,6 +44,20 @@ test "the offset is added before the division" {
     == :measurement(21.65)
 }
 
+test "every kind of number gets the whole scale, in either word order" {
+  scale = Scale { multiplier: -3, offset: 7, divisor: 4 }
+  expect integer(:uint16, scale: scale).decode([0xfffe]) == :measurement(-49_148.75)
+  expect integer(:int16, each(Order.all), scale).decode([0xfffe]) == :measurement(3.25)
+
+  (order, words) = each((Order.high_first, [u16(0xc000), 2]), (Order.low_first, [u16(2), 0xc000]))
+  expect integer(:uint32, order, scale).decode(words) == :measurement(-2_415_919_103.75)
+  expect integer(:int32, order, scale).decode(words) == :measurement(805_306_368.25)
+
+  // The words hold -(2 + 2^-21).
+  expect Format.float(Float { word_order: order, scale }).decode(words)
+    == :measurement(3.25 + 0.75 / 2_097_152.0)
+}
+
 test "floats, in either word order" {
   expect float().decode([0x41ac, 0x0000]) == :measurement(21.5)
   expect float(:low_first).decode([0x0000, 0xc1ac]) == :measurement(-21.5)
@@ -97,6 +111,10 @@ test "text" {
   expect text([0x4120, 0x00ff, 0x4242]) == :text("A")
   expect text([0x41c2, 0xb043]) == :text("A°C")
   expect text([0, 0]) == :text("")
+  expect text([0x2020, 0x2020]) == :text("")
+  expect text([0x4109, 0x0a20]) == :text("A\t\n")
+  expect text([0x0041, 0x4242], :low_first) == :text("A")
+  expect text([0x41c2]) == :garbled
   expect text([0xffff, 0xffff]) == :garbled
 }
 

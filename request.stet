@@ -66,6 +66,13 @@ export fn Request.decode(self, reply: [u8]) -> Reply fails BadReply {
       }
   }
 
+  claim if succeeds and result is :samples(samples) {
+    samples.size == @readings.size and every i, reading in @readings {
+      samples[i].value is :absent
+        or reading.format.says(registers_of(reading, @query, reply), samples[i].value)
+    }
+  }
+
   match @query.read_reply(reply) {
     :refused(code) => :refused(code)
     :registers(words) => :samples(@readings.map(reading => sample(reading, @query, words)))
