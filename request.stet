@@ -42,11 +42,21 @@ export fn Request.frame(self) -> [u8; 8] {
 }
 
 // Returns how many bytes the device sends back, unless it refuses.
-export fn Request.reply_size(self) -> Size { @query.reply_size() }
+export fn Request.reply_size(self) -> Size {
+  // A caller's buffer of 256 bytes is enough, and a refusal can be told from data by its size.
+  claim rtu.refusal_size < result <= 256
+
+  @query.reply_size()
+}
 
 // Returns the names of the readings that this request fetches, which are the ones that go without a
 // value if it's refused or unanswered.
-export fn Request.names(self) -> List<Text> { @readings.map(reading => reading.name) }
+export fn Request.names(self) -> List<Text> {
+  claim result.size == @readings.size
+    and every i, reading in @readings { result[i] == reading.name }
+
+  @readings.map(reading => reading.name)
+}
 
 // Checks a complete reply against this request, and decodes it. A reply doesn't say which addresses
 // it's from, so discard any late bytes on the line before you send a request.
@@ -71,6 +81,12 @@ export fn Request.decode(self, reply: [u8]) -> Reply fails BadReply {
       samples[i].value is :absent
         or reading.format.says(registers_of(reading, @query, reply), samples[i].value)
     }
+  }
+
+  // The caller waits for this many bytes. With any other number, it would cut short every good
+  // reply, or wait for bytes that never come.
+  claim if succeeds {
+    reply.size == if result is :refused(_) { rtu.refusal_size } else { @reply_size() }
   }
 
   match @query.read_reply(reply) {

@@ -124,6 +124,41 @@ static void check_noise_on_several_threads(void) {
   henhouse_drop_RequestList(&plan.ok);
 }
 
+// A daemon reads a refusal's worth of bytes first, so it mustn't get a value from just those.
+static void check_reply_sizes(void) {
+  henhouse_RegisterMap map = {
+      .unit = 247,
+      .max_registers = henhouse_max_registers,
+      .readings = LIST(henhouse_Reading,
+                       {TEXT("log"), henhouse_Bank_holding, 0, CHARACTERS(.registers = 125)}),
+  };
+  henhouse_RequestListOrPlanError plan =
+      henhouse_plan(&map, (henhouse_TextSlice)LIST(henhouse_Text, TEXT("log")));
+  assert(plan.kind == henhouse_RequestListOrPlanError_ok && plan.ok.size == 1);
+  const henhouse_Request *request = &plan.ok.data[0];
+  henhouse_U8Array8 frame = henhouse_Request_frame(request);
+
+  uint8_t bytes[MAX_FRAME] = {0};
+  controller.max_registers = 125;
+  size_t size = exchange(&controller, frame.data, bytes);
+  assert(size == 255 && henhouse_Request_reply_size(request) == 255);
+  for (size_t tried = 0; tried <= MAX_FRAME; tried++) {
+    henhouse_Bytes received = {tried ? bytes : NULL, tried};
+    henhouse_ReplyOrBadReply reply = henhouse_Request_decode(request, received);
+    assert((reply.kind == henhouse_ReplyOrBadReply_ok) == (tried == size));
+    if (tried == size) henhouse_drop_Reply(&reply.ok);
+  }
+
+  controller.max_registers = 124;
+  size = exchange(&controller, frame.data, bytes);
+  assert(size == henhouse_refusal_size);
+  henhouse_ReplyOrBadReply reply = henhouse_Request_decode(request, (henhouse_Bytes){bytes, size});
+  assert(reply.kind == henhouse_ReplyOrBadReply_ok && reply.ok.kind == henhouse_Reply_refused);
+  assert(reply.ok.refused == 3);
+  henhouse_drop_Reply(&reply.ok);
+  henhouse_drop_RequestList(&plan.ok);
+}
+
 // C leaves a field that isn't mentioned zero, whatever its default is in Stet.
 static void check_forgotten_scale(void) {
   henhouse_RegisterMap map = {
@@ -144,6 +179,7 @@ static void check_forgotten_scale(void) {
 
 int main(void) {
   check_forgotten_scale();
+  check_reply_sizes();
   check_noise_on_several_threads();
   check_full_map(1, 1, false, 2 * ADDRESSES);
   check_full_map(125, 1, true, ADDRESSES);
