@@ -1,4 +1,4 @@
-import ./formats { Characters, Flag, Integer }
+import ./formats { Characters, Flag, Format, Integer, Scale }
 import ./helpers { answer }
 import ./request { Sample }
 
@@ -65,6 +65,46 @@ test "a reading that can't be fetched fails the plan" {
   expect plan(map, ["a", "c"]) fails :forbidden("c")
   expect plan(device(0, []), []) fails :bad_map(:bad_limit)
   expect plan_error_text(:forbidden("c")) == "c is at a forbidden address"
+}
+
+fn complaint(map: RegisterMap, wanted: [Text] = []) -> Text {
+  _ = plan(map, wanted) catch problem { return plan_error_text(problem) }
+  "no complaint"
+}
+
+test "the log says which wanted reading can't be fetched, and why" {
+  map = device(4, [span("a", 0, 1), span("wide", 1, 5), span("c", 20, 3)], [gap(21, 21)])
+  expect complaint(map, ["a", "foxes"]) == "the map has no reading named foxes"
+  expect complaint(map, ["a", "wide"]) == "wide has more registers than the device sends at once"
+  expect complaint(map, ["a", "c"]) == "c is at a forbidden address"
+}
+
+test "the log says where a map's mistake is, though nothing is wanted" {
+  a = span("a", 0, 1)
+  expect complaint(RegisterMap { ..device(4, [a]), unit: 0 })
+    == "bad register map: the unit isn't from 1 to 247"
+  expect complaint(device(126, [a])) == "bad register map: max_registers isn't from 1 to 125"
+  expect complaint(device(4, [a], [gap(5, 6), gap(9, 8), gap(7, 7)]))
+    == "bad register map: forbidden[1] is backward, or outside 0 to 65535"
+  expect complaint(device(4, [span("b", 1, 1), a, a]))
+    == "bad register map: two readings are named a"
+  expect complaint(device(4, [a, span("b", 65_535, 2)]))
+    == "bad register map: b has a register outside 0 to 65535"
+}
+
+fn complaint_about(format: Format) -> Text {
+  complaint(device(4, [span("a", 0, 1), Reading { ..span("b", 1, 1), format }]))
+}
+
+test "the log says what's wrong with a format" {
+  expect complaint_about(:integer(Integer { encoding: :int16, scale: Scale { divisor: 0 } }))
+    == "bad register map: b has a multiplier or a divisor of 0"
+  expect complaint_about(:integer(Integer { encoding: :int16, missing: [0x1_0000] }))
+    == "bad register map: b has a missing-value code that its registers can't hold"
+  expect complaint_about(:flag(Flag { bit: 16 }))
+    == "bad register map: b has a bit that isn't from 0 to 15"
+  expect complaint_about(:text(Characters { registers: 0 }))
+    == "bad register map: b is a text of less than one register"
 }
 
 test "a short forbidden range inside a long one doesn't hide it" {
