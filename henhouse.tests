@@ -48,6 +48,23 @@ test "the banks never share a request, and the last address can be read" {
   expect reads(device(125, readings)) == [(3, 65_534, 2), (4, 65_535, 1)]
 }
 
+test "readings at one address are in the map's order, whatever their names and widths" {
+  map = device(4, [span("m", 5, 2), span("z", 5, 1), span("a", 5, 3), span("low", 4, 1)])
+  expect plan(map, ["a", "z", "low", "m"]).map(each => each.names()) == [["low", "m", "z", "a"]]
+}
+
+test "the map's order also holds across requests, though a later reading would fit an earlier one" {
+  map = device(2, [span("m", 1, 1), span("z", 1, 2), span("a", 1, 1), span("low", 0, 1)])
+  expect plan_all(map).map(each => each.names()) == [["low", "m"], ["z", "a"]]
+}
+
+// A sort may treat a short list differently from a long one.
+test "a long map keeps its order at each address" {
+  map = device(125, List.filled_by(600, i => span("r{i * 77 % 600}", i * 7 % 5, 1 + i % 3)))
+  names = map.readings.map(reading => reading.name).reversed()
+  expect returned_names(plan(map, names)) == names_in_order(map, names)
+}
+
 test "only what's wanted is fetched, once" {
   map = device(
     4,
@@ -217,4 +234,37 @@ test "a plan is as small as a search of all plans finds" (
   })
 
   expect_best_plan(RegisterMap { ..map, readings: fetchable })
+}
+
+fn returned_names(requests: [Request]) -> List<Text> {
+  requests.flat_map(request => {
+    reply = request.decode(answer(request.frame(), (_, _) => 0)) catch _ { panic("it's sound") }
+    :samples(samples) = reply else panic("this device refuses nothing")
+    samples.map(sample => sample.name)
+  })
+}
+
+// Walks a small device's addresses, and sorts nothing.
+fn names_in_order(map: RegisterMap, wanted: [Text]) -> List<Text> {
+  var names = List<Text>()
+  for bank in [Bank.holding, :input] {
+    for address in 0..14 {
+      for reading in map.readings {
+        if reading.bank == bank and reading.address == address and wanted.has(reading.name) {
+          names.push(reading.name)
+        }
+      }
+    }
+  }
+
+  names
+}
+
+test "each wanted reading comes back once and in order, however it's asked for" (
+  patches: List<Patch>,
+  picks: List<u8>,
+) {
+  map = small_device(4, patches, [])
+  wanted = picks.filter_map(pick => map.readings.get(pick % 8)?.name)
+  expect returned_names(plan(map, wanted)) == names_in_order(map, wanted)
 }
