@@ -4,6 +4,8 @@
 
 must not panic
 
+part proofs/plans
+
 import ./register_map { AddressRange, BadMap, Reading, RegisterMap }
 import ./request { Request }
 import ./rtu { Bank, Query }
@@ -60,6 +62,16 @@ export fn plan(map: RegisterMap, wanted: [Text]) -> List<Request> fails PlanErro
   // No plan is shorter, since each request's first reading needs a request of its own.
   claim if succeeds { none_can_share(map, result) }
 
+  // The readings come back in order, and each request spans just its own, so the requests are in
+  // order too.
+  claim if succeeds { are_in_order(map.readings, result) }
+  claim if succeeds {
+    every request in result { is_tight(request) }
+  }
+
+  // A caller that adds up its samples never counts one twice.
+  claim if succeeds { repeats_no_name(result) } by { order_rules_out_repeats(map, result) }
+
   map.check() catch problem { fail :bad_map(problem) }
   readings = select(map.readings, wanted)
   plan_bank(map, :holding, readings) + plan_bank(map, :input, readings)
@@ -75,6 +87,12 @@ fn select(readings: [Reading], wanted: [Text]) -> List<Reading> fails PlanError 
 
   claim if succeeds {
     every reading in result { wanted.has(reading.name) and lists(readings, reading) }
+  }
+
+  claim if succeeds {
+    every j in 0..result.size {
+      every i in 0..j { appears_before(readings, result[i], result[j]) }
+    }
   }
 
   var known = Set<Text>(), chosen = Set<Text>()
@@ -117,7 +135,13 @@ fn plan_bank(map: RegisterMap, bank: Bank, wanted: [Reading]) -> List<Request> f
     none_can_share(map, result) and every request in result { request.query.bank == bank }
   }
 
+  claim if succeeds { are_in_order(wanted, result) }
+  claim if succeeds {
+    every request in result { is_tight(request) }
+  }
+
   readings = wanted.filter(reading => reading.bank == bank).sorted_by(reading => reading.address)
+  prove is_ordered(wanted, readings)
   ranges = map.forbidden.filter(range => range.bank == bank).sorted_by(range => range.first)
 
   var requests = List<Request>(), done = 0, next_range = 0
@@ -138,6 +162,14 @@ fn plan_bank(map: RegisterMap, bank: Bank, wanted: [Reading]) -> List<Request> f
       done == readings.size or are_apart(map, request.readings[0], readings[done])
     }
 
+    invariant every request in requests { is_tight(request) }
+    invariant are_in_order(wanted, requests)
+    invariant every request in requests {
+      every reading in request.readings {
+        every k in done..readings.size { comes_before(wanted, reading, readings[k]) }
+      }
+    }
+
     first = readings[done]
     start = first.address
     if first.format.registers() > map.max_registers { fail :too_wide(first.name) }
@@ -156,6 +188,7 @@ fn plan_bank(map: RegisterMap, bank: Bank, wanted: [Reading]) -> List<Request> f
     var end = first.end(), after = done + 1
     while after < readings.size and readings[after].end() <= limit {
       invariant done < after <= readings.size and start < end <= min(limit, 65_536)
+      invariant any i in done..after { readings[i].end() == end }
 
       end = max(end, readings[after].end())
       after += 1
@@ -214,4 +247,49 @@ spec fn are_apart(map: RegisterMap, earlier: Reading, later: Reading) -> Bool {
   earlier.bank != later.bank
     or count > map.max_registers
     or not avoids(map, earlier.bank, earlier.address, count)
+}
+
+// Holding registers are first, then lower addresses, and then the order is that of `listed`.
+spec fn comes_before(listed: [Reading], earlier: Reading, later: Reading) -> Bool {
+  if earlier.bank != later.bank { return earlier.bank is :holding }
+  if earlier.address != later.address { return earlier.address < later.address }
+  appears_before(listed, earlier, later)
+}
+
+spec fn is_ordered(listed: [Reading], readings: [Reading]) -> Bool {
+  every j in 0..readings.size {
+    every i in 0..j { comes_before(listed, readings[i], readings[j]) }
+  }
+}
+
+spec fn are_in_order(listed: [Reading], requests: [Request]) -> Bool {
+  every request in requests { is_ordered(listed, request.readings) }
+    and every j in 0..requests.size {
+      every i in 0..j {
+        every earlier in requests[i].readings {
+          every later in requests[j].readings { comes_before(listed, earlier, later) }
+        }
+      }
+    }
+}
+
+// Whether the request starts with its first reading, and ends with a register of one of them.
+spec fn is_tight(request: Request) -> Bool {
+  request.readings.size > 0
+    and request.readings[0].address == request.query.start
+    and any reading in request.readings {
+      reading.address + reading.format.registers() == request.query.start + request.query.count
+    }
+}
+
+spec fn repeats_no_name(requests: [Request]) -> Bool {
+  every i, request in requests {
+    every j, other in requests {
+      every a, reading in request.readings {
+        every b, another in other.readings {
+          if reading.name == another.name { i == j and a == b }
+        }
+      }
+    }
+  }
 }
