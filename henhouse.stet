@@ -7,7 +7,7 @@ must not panic
 part proofs/plans
 
 import ./register_map { AddressRange, BadMap, Reading, RegisterMap }
-import ./request { Request }
+import ./request { Request, holds }
 import ./rtu { Bank, Query }
 
 // Each case but the first has the name of a wanted reading.
@@ -75,6 +75,21 @@ export fn plan(map: RegisterMap, wanted: [Text]) -> List<Request> fails PlanErro
   map.check() catch problem { fail :bad_map(problem) }
   readings = select(map.readings, wanted)
   plan_bank(map, :holding, readings) + plan_bank(map, :input, readings)
+}
+
+// The claims of `plan` say that no two requests' first readings can share a request. This says what
+// that's for, without relying on how sharing is worked out: no safe queries do the job in fewer.
+pub proof fn no_plan_is_shorter(map: RegisterMap, wanted: [Text], rival: [Query]) {
+  require every query in rival { is_safe(map, query) }
+  require every reading in map.readings {
+    if wanted.has(reading.name) {
+      any query in rival { holds(query, reading) }
+    }
+  }
+
+  claim if plan(map, wanted) returns requests { requests.size <= rival.size }
+
+  if plan(map, wanted) returns requests { needs_a_query_each(map, requests, rival) }
 }
 
 fn select(readings: [Reading], wanted: [Text]) -> List<Reading> fails PlanError {

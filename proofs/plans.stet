@@ -30,3 +30,28 @@ proof fn order_rules_out_repeats(map: RegisterMap, requests: [Request]) {
     }
   }
 }
+
+proof fn needs_a_query_each(map: RegisterMap, requests: [Request], rival: [Query]) {
+  require none_can_share(map, requests), map.is_sound()
+  require every query in rival { is_safe(map, query) }
+  require every request in requests {
+    any query in rival { holds(query, request.readings[0]) }
+  }
+
+  claim requests.size <= rival.size
+
+  prove every j in 0..requests.size {
+    every i in 0..j {
+      every query in rival {
+        not (holds(query, requests[i].readings[0]) and holds(query, requests[j].readings[0]))
+      }
+    }
+  }
+
+  pigeonhole_in_range(requests, request => first_holder(rival, request), 0, rival.size)
+}
+
+spec fn first_holder(rival: [Query], request: Request) -> Int {
+  reading = request.readings.first() else return -1
+  rival.find_where(query => holds(query, reading)) else -1
+}
