@@ -39,6 +39,13 @@ export fn plan(map: RegisterMap, wanted: [Text]) -> List<Request> fails PlanErro
       if wanted.has(reading.name) { can_fetch(map, reading) }
     })
 
+  // A failure blames something that's really at fault.
+  claim (fails :bad_map(_)) == not map.is_sound()
+  claim if fails :bad_map(problem) { map.has_mistake(problem) }
+  claim if fails :unknown_name(name) { is_unknown(map.readings, wanted, name) }
+  claim if fails :too_wide(name) { wanted.has(name) and is_too_wide(map, map.readings, name) }
+  claim if fails :forbidden(name) { wanted.has(name) and is_forbidden(map, map.readings, name) }
+
   // No request exceeds the device's limit or touches a forbidden address.
   claim if succeeds {
     every request in result { is_safe(map, request.query) }
@@ -94,6 +101,10 @@ pub proof fn no_plan_is_shorter(map: RegisterMap, wanted: [Text], rival: [Query]
 
 fn select(readings: [Reading], wanted: [Text]) -> List<Reading> fails PlanError {
   claim succeeds == all_known(readings, wanted)
+  claim if fails {
+    fails :unknown_name(name) and is_unknown(readings, wanted, name)
+  }
+
   claim if succeeds {
     every reading in readings {
       if wanted.has(reading.name) { lists(result, reading) }
@@ -129,6 +140,10 @@ fn plan_bank(map: RegisterMap, bank: Bank, wanted: [Reading]) -> List<Request> f
   claim succeeds == every reading in wanted {
     if reading.bank == bank { can_fetch(map, reading) }
   }
+
+  claim succeeds or fails :too_wide(_) | :forbidden(_)
+  claim if fails :too_wide(name) { is_too_wide(map, wanted, name) }
+  claim if fails :forbidden(name) { is_forbidden(map, wanted, name) }
 
   claim if succeeds {
     every request in result { is_safe(map, request.query) }
@@ -237,6 +252,23 @@ spec fn can_fetch(map: RegisterMap, reading: Reading) -> Bool {
 spec fn all_known(readings: [Reading], names: [Text]) -> Bool {
   every name in names {
     any reading in readings { reading.name == name }
+  }
+}
+
+spec fn is_unknown(readings: [Reading], wanted: [Text], name: Text) -> Bool {
+  wanted.has(name) and every reading in readings { reading.name != name }
+}
+
+spec fn is_too_wide(map: RegisterMap, readings: [Reading], name: Text) -> Bool {
+  any reading in readings {
+    reading.name == name and reading.format.registers() > map.max_registers
+  }
+}
+
+spec fn is_forbidden(map: RegisterMap, readings: [Reading], name: Text) -> Bool {
+  any reading in readings {
+    reading.name == name
+      and not avoids(map, reading.bank, reading.address, reading.format.registers())
   }
 }
 

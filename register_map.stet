@@ -68,6 +68,7 @@ table describe(flaw: Flaw) -> Str {
 
 pub fn RegisterMap.check(self) fails BadMap {
   claim succeeds == @is_sound()
+  claim if fails problem { @has_mistake(problem) }
 
   if not 1 <= @unit <= 247 { fail :bad_unit }
   if not 1 <= @max_registers <= rtu.max_registers { fail :bad_limit }
@@ -104,6 +105,25 @@ pub spec fn RegisterMap.is_sound(self) -> Bool {
     and every j in 0..@readings.size {
       every i in 0..j { @readings[i].name != @readings[j].name }
     }
+}
+
+pub spec fn RegisterMap.has_mistake(self, mistake: BadMap) -> Bool {
+  match mistake {
+    :bad_unit => not 1 <= @unit <= 247
+    :bad_limit => not 1 <= @max_registers <= 125
+    :bad_range(index) => {
+      @forbidden.get(index) is some(range) and not 0 <= range.first <= range.last <= 65_535
+    }
+    :duplicate_name(name) => any j in 0..@readings.size {
+      @readings[j].name == name and any i in 0..j { @readings[i].name == name }
+    }
+    :bad_address(name) => any reading in @readings {
+      reading.name == name and reading.format.is_sound() and not reading.is_sound()
+    }
+    :bad_format(bad) => any reading in @readings {
+      reading.name == bad.name and not reading.format.is_sound()
+    }
+  }
 }
 
 pub spec fn Reading.is_sound(self) -> Bool {

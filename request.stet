@@ -83,6 +83,10 @@ export fn Request.decode(self, reply: [u8]) -> Reply fails BadReply {
     }
   }
 
+  // Damage on the line is never blamed on the unit or the function that it happens to spell.
+  claim (fails :too_short) == (reply.size < 5)
+  claim if 5 <= reply.size <= 256 { (fails :bad_checksum) == not rtu.is_intact(reply) }
+
   // The caller waits for this many bytes. With any other number, it would cut short every good
   // reply, or wait for bytes that never come.
   claim if succeeds {

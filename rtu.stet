@@ -76,6 +76,9 @@ pub fn Query.read_reply(self, reply: [u8]) -> Answer fails BadReply {
       and every i in 0..@count { words[i] == reply[3 + 2 * i] * 256 + reply[4 + 2 * i] }
   }
 
+  claim (fails :too_short) == (reply.size < 5)
+  claim if 5 <= reply.size <= 256 { (fails :bad_checksum) == not is_intact(reply) }
+
   if reply.size < refusal_size { fail :too_short }
 
   // The checksum comes first, since the other bytes mean nothing if it's wrong.
