@@ -99,6 +99,14 @@ export fn Request.decode(self, reply: [u8]) -> Reply fails BadReply {
   }
 }
 
+// One damaged byte can't change a value, or turn data into a refusal or a refusal into data.
+pub proof fn damage_is_caught(request: Request, reply: [u8], damaged: [u8], at: Int) {
+  require rtu.differs_only_at(reply, damaged, at)
+  claim if request.decode(reply) succeeds { request.decode(damaged) fails :bad_checksum }
+
+  if rtu.is_intact(reply) { rtu.damage_shows(reply, damaged, at) }
+}
+
 fn sample(reading: Reading, query: Query, words: [u16]) -> Sample {
   proved require holds(query, reading) and words.size == query.count
 

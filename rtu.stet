@@ -7,6 +7,8 @@
 
 must not panic
 
+part proofs/checksums
+
 import crc
 
 pub const address_count = 65_536
@@ -51,7 +53,11 @@ BadReply is Shown {
 
 const crc_table = crc.Crc.of(0xa001)
 
-pub fn checksum(bytes: [u8]) -> u16 { u16.wrap(crc_table.update_raw(0xffff, bytes)) }
+pub fn checksum(bytes: [u8]) -> u16 {
+  claim result == modbus_crc(bytes, bytes.size) by { crc_fits(bytes, bytes.size) }
+
+  u16.wrap(crc_table.update_raw(0xffff, bytes))
+}
 
 pub fn Query.frame(self) -> [u8; 8] {
   claim result[0] == @unit and result[1] == if @bank is :holding { 3 } else { 4 }
@@ -61,7 +67,9 @@ pub fn Query.frame(self) -> [u8; 8] {
   var frame = [u8(@unit), @bank.function, 0, 0, 0, 0, 0, 0]
   frame.store_be16(2, u16(@start))
   frame.store_be16(4, u16(@count))
+  spec unsealed = frame
   frame.store_le16(6, checksum(frame[..6]))
+  proof crc_ignores_the_rest(unsealed[..6], frame, 6)
   frame
 }
 
@@ -83,6 +91,7 @@ pub fn Query.read_reply(self, reply: [u8]) -> Answer fails BadReply {
 
   // The checksum comes first, since the other bytes mean nothing if it's wrong.
   end = reply.size - 2
+  proof crc_ignores_the_rest(reply[..end], reply, end)
   if reply.load_le16(end) != checksum(reply[..end]) { fail :bad_checksum }
   if reply[0] != @unit { fail :wrong_unit }
 
@@ -96,10 +105,17 @@ pub fn Query.read_reply(self, reply: [u8]) -> Answer fails BadReply {
   :registers(List.filled_by(@count, i => reply.load_be16(3 + 2 * i)))
 }
 
+// The CRC of the first `size` bytes, a bit at a time, with the standard's start and polynomial.
+spec fn modbus_crc(bytes: [u8], size: Int) -> u32 {
+  require size <= bytes.size
+
+  crc.Crc.register_after(0xffff, 0xa001, bytes, size)
+}
+
 // Whether the frame ends with the checksum of the rest of it.
 pub spec fn is_intact(frame: [u8]) -> Bool {
   4 <= frame.size <= 256
-    and frame[frame.size - 2] + frame[frame.size - 1] * 256 == checksum(frame[..frame.size - 2])
+    and frame[frame.size - 2] + frame[frame.size - 1] * 256 == modbus_crc(frame, frame.size - 2)
 }
 
 pub spec fn is_answer(query: Query, reply: [u8]) -> Bool {
@@ -115,4 +131,8 @@ pub spec fn is_refusal(query: Query, reply: [u8]) -> Bool {
     and is_intact(reply)
     and reply[0] == query.unit
     and reply[1] == (if query.bank is :holding { 0x83 } else { 0x84 })
+}
+
+pub spec fn differs_only_at(a: [u8], b: [u8], at: Int) -> Bool {
+  0 <= at < a.size and a.size == b.size and every i in 0..a.size { (a[i] != b[i]) == (i == at) }
 }
