@@ -34,6 +34,7 @@ export fn plan_error_text(problem: PlanError) -> Text { "{problem}" }
 // Returns the fewest requests that fetch the wanted readings: those for holding registers and then
 // those for input registers, each in order of address.
 export fn plan(map: RegisterMap, wanted: [Text]) -> List<Request> fails PlanError {
+  claim terminates
   claim succeeds
     == (map.is_sound() and all_known(map.readings, wanted) and every reading in map.readings {
       if wanted.has(reading.name) { can_fetch(map, reading) }

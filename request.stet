@@ -61,6 +61,7 @@ export fn Request.names(self) -> List<Text> {
 // Checks a complete reply against this request, and decodes it. A reply doesn't say which addresses
 // it's from, so discard any late bytes on the line before you send a request.
 export fn Request.decode(self, reply: [u8]) -> Reply fails BadReply {
+  claim terminates
   claim succeeds == (rtu.is_answer(@query, reply) or rtu.is_refusal(@query, reply))
   claim if succeeds and result is :refused(code) {
     rtu.is_refusal(@query, reply) and code == reply[2]
