@@ -43,6 +43,8 @@ export fn Request.frame(self) -> [u8; 8] {
 
 // Returns how many bytes the device sends back, unless it refuses.
 export fn Request.reply_size(self) -> Size {
+  claim result == 5 + 2 * @query.count
+
   // A caller's buffer of 256 bytes is enough, and a refusal can be told from data by its size.
   claim rtu.refusal_size < result <= 256
 
