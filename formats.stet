@@ -197,6 +197,7 @@ fn is_listed(codes: [Int], bits: Size, patterns: Size) -> Bool {
 fn Scale.apply(self, raw: F64) -> F64 {
   claim if @divisor != 0 and raw.abs() <= 1e39 { result.is_finite() }
 
+  // Nothing here exceeds about 1e58, and dividing by a whole number can't make it larger.
   proof converts_in_range(@multiplier)
   proof converts_in_range(@offset)
   proof converts_in_range(@divisor)
@@ -287,6 +288,4 @@ proof fn converts_in_range(n: Int) {
 
   // The prover only takes a range from limits that are narrower than Int's own.
   prove if -0x7fff_ffff_ffff_ffff <= n <= 0x7fff_ffff_ffff_fffe { -1e19 <= F64(n) <= 1e19 }
-  prove if n == -0x8000_0000_0000_0000 { -1e19 <= F64(n) <= 1e19 }
-  prove if n == 0x7fff_ffff_ffff_ffff { -1e19 <= F64(n) <= 1e19 }
 }

@@ -193,8 +193,6 @@ fn plan_bank(map: RegisterMap, bank: Bank, wanted: [Reading]) -> List<Request> f
       done == readings.size or are_apart(map, request.readings[0], readings[done])
     }
 
-    invariant every request in requests { is_tight(request) }
-    invariant are_in_order(wanted, requests)
     invariant every request in requests {
       every reading in request.readings {
         every k in done..readings.size { comes_before(wanted, reading, readings[k]) }

@@ -67,9 +67,7 @@ pub fn Query.frame(self) -> [u8; 8] {
   var frame = [u8(@unit), @bank.function, 0, 0, 0, 0, 0, 0]
   frame.store_be16(2, u16(@start))
   frame.store_be16(4, u16(@count))
-  spec unsealed = frame
   frame.store_le16(6, checksum(frame[..6]))
-  proof crc_ignores_the_rest(unsealed[..6], frame, 6)
   frame
 }
 

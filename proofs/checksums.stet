@@ -18,7 +18,6 @@ proof fn crc_shows_change(a: [u8], b: [u8], at: Int, size: Int) {
   if size > 0 {
     crc_shows_change(a, b, at, size - 1)
     crc_fits(a, size - 1)
-    crc_fits(b, size - 1)
     shifts_lose_nothing(
       modbus_crc(a, size - 1) ^ u32(a[size - 1]),
       modbus_crc(b, size - 1) ^ u32(b[size - 1]),

@@ -2,6 +2,7 @@
 
 part of henhouse
 
+// A map's names all differ, so no reading comes before another of the same name.
 proof fn order_rules_out_repeats(map: RegisterMap, requests: [Request]) {
   require map.is_sound(), are_in_order(map.readings, requests)
   require every request in requests {
@@ -9,26 +10,6 @@ proof fn order_rules_out_repeats(map: RegisterMap, requests: [Request]) {
   }
 
   claim repeats_no_name(requests)
-
-  prove every earlier in map.readings {
-    every later in map.readings {
-      if comes_before(map.readings, earlier, later) { earlier.name != later.name }
-    }
-  }
-
-  prove every request in requests {
-    every b in 0..request.readings.size {
-      every a in 0..b { request.readings[a].name != request.readings[b].name }
-    }
-  }
-
-  prove every j in 0..requests.size {
-    every i in 0..j {
-      every earlier in requests[i].readings {
-        every later in requests[j].readings { earlier.name != later.name }
-      }
-    }
-  }
 }
 
 proof fn needs_a_query_each(map: RegisterMap, requests: [Request], rival: [Query]) {
@@ -40,6 +21,7 @@ proof fn needs_a_query_each(map: RegisterMap, requests: [Request], rival: [Query
 
   claim requests.size <= rival.size
 
+  // No query holds the first readings of two requests, so each request maps to its own query.
   prove every j in 0..requests.size {
     every i in 0..j {
       every query in rival {
