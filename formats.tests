@@ -97,6 +97,7 @@ test "a flag is its own bit and no other" {
     flag = Format.flag(Flag { bit })
     expect flag.decode([u16(1 << bit)]) == :flag(true)
     expect flag.decode([~u16(1 << bit)]) == :flag(false)
+    expect flag.decode([0xffff]) == :flag(true)
   }
 }
 
