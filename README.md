@@ -36,19 +36,34 @@ hosts/c/poll.c polls a pretend controller, and is the place to start from. dist/
 Names have to be UTF-8, and each enum has to be one of its constants. That's checked on every call, and a call that breaks it, or runs out of memory, aborts the process unless it's inside `henhouse_TRY`, as in poll.c.
 
 ## What's proved
-- No request exceeds the device's limit or touches a forbidden address, and its bytes have the unit, function, address and count that were planned.
-- Every wanted reading is fetched, with all of its registers in one request, and no other reading is returned.
-- Planning fails only if the map has a mistake, a name is unknown, or a wanted reading is too wide or at a forbidden address. It always fails then.
-- No plan has fewer requests: the first readings of any two can't share an allowed request.
-- A reply is accepted exactly if its size, unit, function, byte count and checksum fit the request. A refusal gives its code, and is never taken for data.
+**Of a plan:**
+- No request exceeds the device's limit or touches a forbidden address. Its bytes have the unit, function, address and count that were planned, and their checksum.
+- Every wanted reading is fetched exactly once, with all of its registers in one request, and no other reading is returned.
+- Holding registers come before input registers, and lower addresses before higher ones. Readings at one address are in the map's order. `names` and the samples are in that order too.
+- No other set of allowed requests fetches those readings in fewer, and no request has spare registers at its ends.
+- Planning fails exactly if the map has a mistake, a name is unknown, or a wanted reading is too wide or at a forbidden address. The name or range that a failure blames really has that problem.
+
+**Of a reply:**
+- It's accepted exactly if its size, unit, function, byte count and checksum fit the request. A refusal gives its code, and is never taken for data.
+- Accepted data has exactly `reply_size` bytes, which is never over 256, and a refusal has `refusal_size`.
+- The checksum is the 16-bit CRC with the polynomial 0xA001 and the start 0xFFFF. If any one byte of a good reply is changed, the reply fails as `bad_checksum`.
 - A reading is `absent` exactly if its registers in the reply hold one of its missing-value codes, so such a code is never a measurement or a flag.
-- No map and no reply can make the library overflow, index out of range or panic, apart from the aborts above.
+- Otherwise it has the value in the table above: the right kind, sign, word order and scale, the right bit, or the right text. A measurement is never a NaN or an infinity.
+
+**Of both:** no map and no reply can make the library overflow, index out of range or panic, apart from the aborts above. `plan` and `decode` always finish.
+
+## Where the proofs stop
+- They take the map as given. A wrong address or an unlisted missing-value code gives a wrong value.
+- Damage to several bytes can leave a 16-bit checksum sound, as about 1 in 65,536 random garblings do. Such a reply is accepted if the rest of it fits, and so is a late reply to a like request.
+- A scale is worked out in doubles, and the proof is of that formula. It doesn't bound the rounding.
+- They end at the Stet functions, and assume the claims of Stet's standard library. Names and enums from C are checked at run time, as above.
+- They say nothing of time or memory.
 
 ## What's only tested
-- That the checksum is Modbus's CRC, against published frames and a plain version.
-- The values themselves: signs, word order, scaling, flags and text.
-- The order of the requests and samples, that no reading is returned twice, and that a request has no spare registers at its ends.
-- `reply_size`, `names`, which failure is reported, and the messages.
-- The C interface and the callers. hosts/c/checks.c decodes noise on several threads, and plans and polls every bit of every register in both banks. Those two million readings take about 10 seconds and 1 GB.
+- That the frames and the CRC are those of the Modbus standard, against published frames and a plain version.
+- The words of every message, including the name of each exception code.
+- Which flaw a bad format is said to have, and whether a reply with a sound checksum fails for its unit, its function or its size.
+- That a count of tenths is the same double as the decimal that a person would write.
+- The C interface and the callers. hosts/c/checks.c decodes noise on several threads, tries every length of the longest reply, and plans and polls every bit of every register in both banks. Those two million readings take about 10 seconds and 1 GB.
 
 No real controller has been tried.
