@@ -54,7 +54,7 @@ Names have to be UTF-8, and each enum has to be one of its constants. That's che
 
 ## Where the proofs stop
 - They take the map as given. A wrong address or an unlisted missing-value code gives a wrong value.
-- Damage to several bytes can leave a 16-bit checksum sound, as about 1 in 65,536 random garblings do. Such a reply is accepted if the rest of it fits, and so is a late reply to a like request.
+- Damage to several bytes can leave a 16-bit checksum sound, as about 1 in 65,536 random garblings do. Such a reply is accepted if the rest of it fits, and so is a late reply to another request of the same unit, bank and size.
 - A scale is worked out in doubles, and the proof is of that formula. It doesn't bound the rounding.
 - They end at the Stet functions, and assume the claims of Stet's standard library. Names and enums from C are checked at run time, as above.
 - They say nothing of time or memory.
