@@ -45,6 +45,7 @@ Names have to be UTF-8, and each enum has to be one of its constants. That's che
 
 **Of a reply:**
 - It's accepted exactly if its size, unit, function, byte count and checksum fit the request. A refusal gives its code, and is never taken for data.
+- A reply that isn't accepted fails for the first thing that's wrong with it: under five bytes, its checksum, its unit, its function or its size.
 - Accepted data has exactly `reply_size` bytes, which is never over 256, and a refusal has `refusal_size`.
 - The checksum is the 16-bit CRC with the polynomial 0xA001 and the start 0xFFFF. If any one byte of a good reply is changed, the reply fails as `bad_checksum`.
 - A reading is `absent` exactly if its registers in the reply hold one of its missing-value codes, so such a code is never a measurement or a flag.
@@ -62,7 +63,7 @@ Names have to be UTF-8, and each enum has to be one of its constants. That's che
 ## What's only tested
 - That the frames and the CRC are those of the Modbus standard, against published frames and a plain version.
 - The words of every message, including the name of each exception code.
-- Which flaw a bad format is said to have, and whether a reply with a sound checksum fails for its unit, its function or its size.
+- Which flaw a bad format is said to have.
 - That a count of tenths is the same double as the decimal that a person would write.
 - The C interface and the callers. hosts/c/checks.c decodes noise on several threads, tries every length of the longest reply, and plans and polls every bit of every register in both banks. Those two million readings take about 10 seconds and 1 GB.
 

@@ -88,7 +88,15 @@ export fn Request.decode(self, reply: [u8]) -> Reply fails BadReply {
 
   // Damage on the line is never blamed on the unit or the function that it happens to spell.
   claim (fails :too_short) == (reply.size < 5)
-  claim if 5 <= reply.size <= 256 { (fails :bad_checksum) == not rtu.is_intact(reply) }
+  claim if reply.size >= 5 { (fails :bad_checksum) == not rtu.is_intact(reply) }
+
+  // An undamaged frame is blamed for the first of its unit, function and size that doesn't fit.
+  claim if fails :wrong_unit { reply[0] != @query.unit }
+  claim if fails :wrong_function {
+    reply[0] == @query.unit and not rtu.has_function(@query, reply)
+  }
+
+  claim if fails :wrong_size { reply[0] == @query.unit and rtu.has_function(@query, reply) }
 
   // The caller waits for this many bytes. With any other number, it would cut short every good
   // reply, or wait for bytes that never come.

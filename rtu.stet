@@ -83,7 +83,10 @@ pub fn Query.read_reply(self, reply: [u8]) -> Answer fails BadReply {
   }
 
   claim (fails :too_short) == (reply.size < 5)
-  claim if 5 <= reply.size <= 256 { (fails :bad_checksum) == not is_intact(reply) }
+  claim if reply.size >= 5 { (fails :bad_checksum) == not is_intact(reply) }
+  claim if fails :wrong_unit { reply[0] != @unit }
+  claim if fails :wrong_function { reply[0] == @unit and not has_function(self, reply) }
+  claim if fails :wrong_size { reply[0] == @unit and has_function(self, reply) }
 
   if reply.size < refusal_size { fail :too_short }
 
@@ -112,7 +115,7 @@ spec fn modbus_crc(bytes: [u8], size: Int) -> u32 {
 
 // Whether the frame ends with the checksum of the rest of it.
 pub spec fn is_intact(frame: [u8]) -> Bool {
-  4 <= frame.size <= 256
+  frame.size >= 4
     and frame[frame.size - 2] + frame[frame.size - 1] * 256 == modbus_crc(frame, frame.size - 2)
 }
 
@@ -129,6 +132,11 @@ pub spec fn is_refusal(query: Query, reply: [u8]) -> Bool {
     and is_intact(reply)
     and reply[0] == query.unit
     and reply[1] == (if query.bank is :holding { 0x83 } else { 0x84 })
+}
+
+// Whether the reply has the query's function, as data or as a refusal.
+pub spec fn has_function(query: Query, reply: [u8]) -> Bool {
+  reply.size >= 2 and reply[1] % 0x80 == (if query.bank is :holding { 0x03 } else { 0x04 })
 }
 
 pub spec fn differs_only_at(a: [u8], b: [u8], at: Int) -> Bool {

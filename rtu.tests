@@ -52,6 +52,12 @@ test "a stray zero after a reply is rejected" {
   expect example.read_reply(example_reply + [0]) fails :wrong_size
 }
 
+test "more bytes than any frame has are judged like any other reply" {
+  long = with_checksum([u8(17), 3, 6] + List.filled(each(252, 5000), u8(1)))
+  expect example.read_reply(long) fails :wrong_size
+  expect example.read_reply(long + [1]) fails :bad_checksum
+}
+
 test "a reply that's cut short anywhere is rejected" {
   for size in 0..5 {
     expect example.read_reply(example_reply[..size]) fails :too_short
