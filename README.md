@@ -63,7 +63,6 @@ Names have to be UTF-8, and each enum has to be one of its constants. That's che
 ## What's only tested
 - That the frames and the CRC are those of the Modbus standard, against published frames and a plain version.
 - The words of every message, including the name of each exception code.
-- Which flaw a bad format is said to have.
 - That a count of tenths is the same double as the decimal that a person would write.
 - The C interface and the callers. hosts/c/checks.c decodes noise on several threads, tries every length of the longest reply, and plans and polls every bit of every register in both banks. Those two million readings take about 10 seconds and 1 GB.
 

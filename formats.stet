@@ -78,6 +78,7 @@ pub type Flaw = bad_scale | bad_missing_code | bad_bit | bad_text_size
 
 pub fn Format.flaw(self) -> Flaw? {
   claim (result is none) == @is_sound()
+  claim if result is some(flaw) { @has_flaw(flaw) }
 
   match self {
     :integer(integer) => {
@@ -119,6 +120,26 @@ pub spec fn Format.is_sound(self) -> Bool {
     :float(float) => float.scale.multiplier != 0 and float.scale.divisor != 0
     :flag(flag) => 0 <= flag.bit <= 15 and every code in flag.missing { -0x8000 <= code <= 0xffff }
     :text(characters) => characters.registers >= 1
+  }
+}
+
+// Whether this flaw is really one of the format's.
+pub spec fn Format.has_flaw(self, flaw: Flaw) -> Bool {
+  match (self, flaw) {
+    (:integer(Integer { scale, .. }) | :float(Float { scale, .. }), :bad_scale) => {
+      scale.multiplier == 0 or scale.divisor == 0
+    }
+    (:integer(integer), :bad_missing_code) => any code in integer.missing {
+      if integer.encoding is :uint16 | :int16 {
+        not -0x8000 <= code <= 0xffff
+      } else {
+        not -0x8000_0000 <= code <= 0xffff_ffff
+      }
+    }
+    (:flag(flag), :bad_missing_code) => any code in flag.missing { not -0x8000 <= code <= 0xffff }
+    (:flag(flag), :bad_bit) => not 0 <= flag.bit <= 15
+    (:text(characters), :bad_text_size) => characters.registers < 1
+    else => false
   }
 }
 

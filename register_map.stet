@@ -121,7 +121,9 @@ pub spec fn RegisterMap.has_mistake(self, mistake: BadMap) -> Bool {
       reading.name == name and reading.format.is_sound() and not reading.is_sound()
     }
     :bad_format(bad) => any reading in @readings {
-      reading.name == bad.name and not reading.format.is_sound()
+      reading.name == bad.name
+        and not reading.format.is_sound()
+        and reading.format.has_flaw(bad.flaw)
     }
   }
 }
