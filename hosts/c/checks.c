@@ -177,8 +177,43 @@ static void check_forgotten_scale(void) {
   henhouse_drop_PlanError(&plan.failed);
 }
 
+static bool stops_plan(henhouse_Reading reading, henhouse_Bank forbidden_bank) {
+  henhouse_RegisterMap map = {
+      .unit = 1,
+      .max_registers = 125,
+      .forbidden = LIST(henhouse_AddressRange, {forbidden_bank, 9, 9}),
+      .readings = {&reading, 1, 0},
+  };
+  henhouse_RequestListOrPlanError plan;
+  henhouse_TextSlice nothing = {NULL, 0};
+  if (henhouse_TRY(NULL, plan = henhouse_plan(&map, nothing)) != henhouse_RETURNED) return true;
+
+  assert(plan.kind == henhouse_RequestListOrPlanError_ok);
+  henhouse_drop_RequestList(&plan.ok);
+  return false;
+}
+
+// The proofs assume that each enum is one of its constants, and that each name is UTF-8.
+static void check_values_outside_their_types(void) {
+  henhouse_Reading good = {TEXT("eggs"), henhouse_Bank_input, 0, FLAG(.bit = 0)};
+  assert(!stops_plan(good, henhouse_Bank_input));
+  assert(stops_plan(good, 2));
+
+  henhouse_Reading bad[] = {
+      {TEXT("\xb0"), henhouse_Bank_input, 0, FLAG(.bit = 0)},
+      {TEXT("bank"), 2, 0, FLAG(.bit = 0)},
+      {TEXT("kind"), henhouse_Bank_input, 0, {.kind = 4}},
+      {TEXT("encoding"), henhouse_Bank_input, 0, INTEGER(.encoding = 4, .scale = DIVIDED_BY(1))},
+      {TEXT("integer"), henhouse_Bank_input, 0, INTEGER(.word_order = 2, .scale = DIVIDED_BY(1))},
+      {TEXT("float"), henhouse_Bank_input, 0, FLOAT(.word_order = 2, .scale = DIVIDED_BY(1))},
+      {TEXT("text"), henhouse_Bank_input, 0, CHARACTERS(.registers = 1, .byte_order = 2)},
+  };
+  for (size_t i = 0; i < COUNT(bad); i++) assert(stops_plan(bad[i], henhouse_Bank_input));
+}
+
 int main(void) {
   check_forgotten_scale();
+  check_values_outside_their_types();
   check_reply_sizes();
   check_noise_on_several_threads();
   check_full_map(1, 1, false, 2 * ADDRESSES);
