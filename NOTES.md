@@ -4,6 +4,7 @@
 - **Which Modbus?** SPEC.md speaks of a serial port and checksums, so the frames are Modbus RTU. It speaks only of reading registers, so there are no writes and no coils.
 - **May a request read an address that the map doesn't mention?** We say yes, unless the map forbids it. For a controller that refuses unlisted addresses, the map has to forbid its gaps.
 - **Is "a small set" the fewest requests, or the least time on the wire?** We make the fewest requests, even if one then reads many registers that nobody wants.
+- **Can the daemon keep late replies and echoes off the line?** We assume so. Rule 5 rests on it, since either can be the same bytes as a true reply. A late reply of 1234.56 kg of feed decodes as 3,795,845,121 eggs in poll.c's map. The first seven bytes of the echo of unit 17's request for holding register 672 decode as 40960. The library could pad or move requests to make these rarer, at the cost of reading registers that nobody wants.
 - **Which number formats do the controllers use?** We read 16-bit and 32-bit integers and 32-bit floats, which a double holds exactly. There are no 64-bit or BCD numbers.
 
 ## Rules that must always hold

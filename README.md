@@ -20,7 +20,7 @@ hosts/c/poll.c polls a pretend controller, and is the place to start from. dist/
 ## Calling it
 1. Describe the device in a `henhouse_RegisterMap`: its unit, the most registers that it sends at once, its forbidden ranges and its readings. Addresses are as they're sent, from 0.
 2. Call `henhouse_plan` once, with the names that you want. You get a list of requests, or a failure that `henhouse_plan_error_text` puts into words. The map isn't needed after that.
-3. At each poll, send each request's `henhouse_Request_frame`. The reply has `henhouse_Request_reply_size` bytes, or `henhouse_refusal_size` if it's a refusal.
+3. At each poll, send each request's `henhouse_Request_frame`, and read until the line is quiet. A good reply has `henhouse_Request_reply_size` bytes, or `henhouse_refusal_size` if it's a refusal.
 4. Pass the whole reply to `henhouse_Request_decode`. You get a sample for each reading, the device's exception code, or the reason why the reply is bad.
 5. Free each result with its `henhouse_drop_` function.
 
@@ -31,7 +31,9 @@ hosts/c/poll.c polls a pretend controller, and is the place to start from. dist/
 | flag | one bit of 1 | true or false | the whole register is in `missing` |
 | text | up to the device's limit, in either byte order | its text, or `garbled` if it isn't UTF-8 | never |
 
-**Discard late bytes before you send a request.** A Modbus RTU reply doesn't say which addresses it's from, so nothing can tell it from the reply to another request of the same unit, bank and size.
+**Discard late bytes before you send a request.** A Modbus RTU reply doesn't say which addresses it's from, so nothing can tell it from the reply to another request of the same unit, bank and size. A late refusal fits any request of the same unit and bank.
+
+**If your adapter echoes what you send, drop those eight bytes.** A whole echo is rejected. But for a few requests of one register, the first `reply_size` bytes of the echo are a valid reply, and would give a false value.
 
 Names have to be UTF-8, and each enum has to be one of its constants. That's checked on every call, and a call that breaks it, or runs out of memory, aborts the process unless it's inside `henhouse_TRY`, as in poll.c.
 
@@ -55,8 +57,8 @@ Names have to be UTF-8, and each enum has to be one of its constants. That's che
 
 ## Where the proofs stop
 - They take the map as given. A wrong address or an unlisted missing-value code gives a wrong value.
-- Damage to several bytes can leave a 16-bit checksum sound, as about 1 in 65,536 random garblings do. Such a reply is accepted if the rest of it fits, and so is a late reply to another request of the same unit, bank and size.
-- A scale is worked out in doubles, and the proof is of that formula. It doesn't bound the rounding.
+- Damage to two or more bytes can leave a 16-bit checksum sound, as about 1 in 65,536 random garblings do. Such a reply is accepted if the rest of it fits, and so are the late replies and cut echoes described above.
+- A scale is worked out in doubles, and the proof is of that formula. It doesn't bound the rounding. An integer reading can lose digits before the division if a number in the formula passes 2^53.
 - They end at the Stet functions, and assume the claims of Stet's standard library. Names and enums from C are checked at run time, as above.
 - They say nothing of time or memory.
 

@@ -44,8 +44,9 @@ pub data Characters { registers: Int, byte_order: Order = :high_first }
 // Which half of a 32-bit number, or of a register of text, comes first.
 pub type Order = high_first | low_first
 
-// A measurement is (raw * multiplier + offset) / divisor. These are whole numbers so that only the
-// division rounds: 217 tenths is then the double 21.7, which 217 * 0.1 isn't.
+// A measurement is (raw * multiplier + offset) / divisor, in doubles. These are whole numbers so
+// that 217 tenths is the double 21.7, which 217 * 0.1 isn't. For an integer reading, only the
+// division rounds, unless one of these numbers, the product or the sum is beyond 2^53.
 pub data Scale { multiplier: Int = 1, offset: Int = 0, divisor: Int = 1 }
 
 pub type Value =

@@ -61,7 +61,8 @@ export fn Request.names(self) -> List<Text> {
 }
 
 // Checks a complete reply against this request, and decodes it. A reply doesn't say which addresses
-// it's from, so discard any late bytes on the line before you send a request.
+// it's from, so discard any late bytes on the line before you send a request. If your adapter
+// echoes the request, drop that too, since part of an echo can be a valid reply.
 export fn Request.decode(self, reply: [u8]) -> Reply fails BadReply {
   claim terminates
   claim succeeds == (rtu.is_answer(@query, reply) or rtu.is_refusal(@query, reply))

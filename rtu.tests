@@ -47,6 +47,15 @@ test "an adapter's echo of the request is rejected" (query: Query) {
   expect query.read_reply(query.frame()) fails :wrong_size
 }
 
+// To reject these bytes would be to reject the device whenever the register holds 40960.
+test "an echo that's cut to the reply's size can be the same bytes as a true reply" {
+  query = Query { unit: 17, bank: :holding, start: 672, count: 1 }
+  true_reply = answer(query.frame(), (_, _) => 40_960)
+  expect query.frame()[..query.reply_size()] == true_reply
+  expect query.read_reply(true_reply) == :registers([40_960])
+  expect query.read_reply(query.frame() + true_reply) fails :bad_checksum
+}
+
 // A zero byte after a sound frame leaves its checksum sound, so only the size gives it away.
 test "a stray zero after a reply is rejected" {
   expect example.read_reply(example_reply + [0]) fails :wrong_size
