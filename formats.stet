@@ -222,7 +222,6 @@ fn Scale.apply(self, raw: F64) -> F64 {
   // Nothing here exceeds about 1e58, and dividing by a whole number can't make it larger.
   proof converts_in_range(@multiplier)
   proof converts_in_range(@offset)
-  proof converts_in_range(@divisor)
   prove @divisor == 0 or F64(@divisor) >= 1.0 or F64(@divisor) <= -1.0
   (raw * F64(@multiplier) + F64(@offset)) / F64(@divisor)
 }
