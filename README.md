@@ -40,7 +40,7 @@ Names have to be UTF-8, and each enum has to be one of its constants. That's che
 ## What's proved
 **Of a plan:**
 - No request exceeds the device's limit or touches a forbidden address. Its bytes have the unit, function, address and count that were planned, and their checksum.
-- Every wanted reading is fetched exactly once, with all of its registers in one request, and no other reading is returned.
+- Every wanted reading comes back exactly once, from one request that has all of its registers, and no other reading comes back.
 - Holding registers come before input registers, and lower addresses before higher ones. Readings at one address are in the map's order. `names` and the samples are in that order too.
 - No other set of allowed requests fetches those readings in fewer, and no request has spare registers at its ends.
 - Planning fails exactly if the map has a mistake, a name is unknown, or a wanted reading is too wide or at a forbidden address. The name or range that a failure blames really has that problem.
