@@ -16,6 +16,9 @@ pub data RegisterMap {
   forbidden: List<AddressRange> = [],
   // Readings may share registers, as the flags of a status word do.
   readings: List<Reading>,
+  // The most registers that the device takes in one write, from 1 to 123. It's ignored unless a
+  // reading is writable.
+  max_write_registers: Int = 0,
 }
 
 // Both ends are included.
@@ -27,7 +30,13 @@ pub data Reading {
   // The first register's address as it's sent, from 0 to 65535. A manual's 40001 is usually 0 here.
   address: Int,
   format: Format,
+  // The numbers that it may be set to, if it's a setting. Only an integer or a float in the holding
+  // registers can be one, and no two settings may share a register.
+  writable: ValueRange? = none,
 }
+
+// In the units that a poll returns. Both ends are included, and have to be finite.
+pub data ValueRange { lowest: F64, highest: F64 }
 
 // The address after the reading's last register.
 pub fn Reading.end(self) -> Int {
@@ -43,8 +52,15 @@ pub type BadMap =
   | duplicate_name(Text)
   | bad_address(Text)
   | bad_format(BadFormat)
+  | bad_write_limit
+  | cannot_be_writable(Text)  // It's a flag, a text or in the input registers.
+  | bad_value_range(Text)
+  | shared_register(Overlap)
 
 pub data BadFormat { name: Text, flaw: Flaw }
+
+// The names of two settings, in the map's order.
+pub data Overlap { first: Text, second: Text }
 
 BadMap is Shown {
   fn text(self) -> Text {
@@ -55,6 +71,10 @@ BadMap is Shown {
       :duplicate_name(name) => "two readings are named {name}"
       :bad_address(name) => "{name} has a register outside 0 to 65535"
       :bad_format(bad) => "{bad.name} {describe(bad.flaw)}"
+      :bad_write_limit => "max_write_registers isn't from 1 to 123"
+      :cannot_be_writable(name) => "{name} is writable, but is a flag, a text or an input register"
+      :bad_value_range(name) => "{name} has a range that's backward or not finite"
+      :shared_register(both) => "the settings {both.first} and {both.second} share a register"
     }
   }
 }
@@ -88,6 +108,38 @@ pub fn RegisterMap.check(self) fails BadMap {
     if names.has(reading.name) { fail :duplicate_name(reading.name) }
     names.add(reading.name)
   }
+
+  @check_settings()
+}
+
+fn RegisterMap.check_settings(self) fails BadMap {
+  proved require every reading in @readings { reading.is_sound() }
+  claim succeeds == @has_sound_settings()
+  claim if fails problem { @has_mistake(problem) }
+
+  // For each register of a setting, that setting's index in `readings`.
+  var owners = Map<Int, Size>()
+  for at, reading in @readings {
+    range = reading.writable else continue
+    if reading.bank is :input or reading.format is :flag(_) | :text(_) {
+      fail :cannot_be_writable(reading.name)
+    }
+
+    if not (range.lowest.is_finite()
+        and range.highest.is_finite()
+        and range.lowest <= range.highest) {
+      fail :bad_value_range(reading.name)
+    }
+
+    if not 1 <= @max_write_registers <= rtu.max_write_registers { fail :bad_write_limit }
+    for address in reading.address..reading.end() {
+      if owners.get(address) is some(owner) {
+        fail :shared_register(Overlap { first: @readings[owner].name, second: reading.name })
+      }
+
+      owners[address] = at
+    }
+  }
 }
 
 fn Reading.check(self) fails BadMap {
@@ -104,6 +156,16 @@ pub spec fn RegisterMap.is_sound(self) -> Bool {
     and every reading in @readings { reading.is_sound() }
     and every j in 0..@readings.size {
       every i in 0..j { @readings[i].name != @readings[j].name }
+    }
+    and @has_sound_settings()
+}
+
+spec fn RegisterMap.has_sound_settings(self) -> Bool {
+  every reading in @readings {
+    if reading.writable is not none { reading.is_setting() and 1 <= @max_write_registers <= 123 }
+  }
+    and every j in 0..@readings.size {
+      every i in 0..j { not are_overlapping_settings(@readings[i], @readings[j]) }
     }
 }
 
@@ -125,9 +187,42 @@ pub spec fn RegisterMap.has_mistake(self, mistake: BadMap) -> Bool {
         and not reading.format.is_sound()
         and reading.format.has_flaw(bad.flaw)
     }
+    :bad_write_limit => {
+      not 1 <= @max_write_registers <= 123 and any reading in @readings { reading.is_setting() }
+    }
+    :cannot_be_writable(name) => any reading in @readings {
+      reading.name == name and reading.writable is not none and not reading.is_holding_number()
+    }
+    :bad_value_range(name) => any reading in @readings {
+      reading.name == name and reading.writable is some(range) and not range.is_sound()
+    }
+    :shared_register(both) => any j in 0..@readings.size {
+      @readings[j].name == both.second and any i in 0..j {
+        @readings[i].name == both.first and are_overlapping_settings(@readings[i], @readings[j])
+      }
+    }
   }
 }
 
 pub spec fn Reading.is_sound(self) -> Bool {
   @format.is_sound() and @address >= 0 and @address + @format.registers() <= 65_536
+}
+
+pub spec fn Reading.is_setting(self) -> Bool {
+  @is_holding_number() and @writable is some(range) and range.is_sound()
+}
+
+spec fn Reading.is_holding_number(self) -> Bool {
+  @bank is :holding and @format is :integer(_) | :float(_)
+}
+
+spec fn ValueRange.is_sound(self) -> Bool {
+  @lowest.is_finite() and @highest.is_finite() and @lowest <= @highest
+}
+
+spec fn are_overlapping_settings(a: Reading, b: Reading) -> Bool {
+  a.writable is not none
+    and b.writable is not none
+    and a.address < b.address + b.format.registers()
+    and b.address < a.address + a.format.registers()
 }

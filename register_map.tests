@@ -1,4 +1,4 @@
-import ./formats { Characters, Flag, Integer }
+import ./formats { Characters, Flag, Float, Integer }
 
 const empty = RegisterMap { unit: 1, max_registers: 125, readings: [] }
 
@@ -55,4 +55,65 @@ test "a flawed format is reported with its reading's name" {
   problem = BadMap.bad_format(BadFormat { name: "alarm", flaw: :bad_bit })
   expect check_readings([alarm]) fails :bad_format(BadFormat { name: "alarm", flaw: :bad_bit })
   expect "{problem}" == "alarm has a bit that isn't from 0 to 15"
+}
+
+fn setting(name: Str, address: Int, lowest: F64 = 0.0, highest: F64 = 9.0) -> Reading {
+  Reading { ..counter(name, address), writable: ValueRange { lowest, highest } }
+}
+
+fn check_settings(readings: [Reading], max_write_registers: Int = 2) {
+  RegisterMap { ..empty, readings, max_write_registers }.check()
+}
+
+test "the write limit matters only if there's a setting" {
+  check_settings([setting("ration", 0)], each(1, 123))
+  limit = each(-1, 0, 124)
+  check_settings([counter("eggs", 0)], limit)
+  expect check_settings([counter("eggs", 0), setting("ration", 2)], limit) fails :bad_write_limit
+}
+
+test "only a number in the holding registers can be writable" {
+  ration = setting("ration", 0)
+  check_settings([Reading { ..ration, format: :float(Float {}) }])
+
+  bad = each(
+    Reading { ..ration, bank: :input },
+    Reading { ..ration, format: :flag(Flag { bit: 0 }) },
+    Reading { ..ration, format: :text(Characters { registers: 1 }) },
+  )
+  expect check_settings([bad]) fails :cannot_be_writable("ration")
+}
+
+test "a setting's range may be one number, but not backward or endless" {
+  check_settings([
+    setting("one", 0, 7.0, 7.0),
+    setting("all", 2, -F64.max_value(), F64.max_value()),
+  ])
+
+  (lowest, highest) = each(
+    (32.0, 15.0),
+    (-F64.infinity(), 0.0),
+    (0.0, F64.infinity()),
+    (F64.nan(), 0.0),
+    (0.0, F64.nan()),
+  )
+  expect check_settings([setting("ration", 0, lowest, highest)]) fails :bad_value_range("ration")
+}
+
+test "a setting may share a register with a reading, but not with another setting" {
+  others = [counter("eggs", 10), setting("a", 10), setting("above", 12), counter("feed", 11)]
+  check_settings(others + [setting("below", 8)])
+  expect check_settings(others + [setting("b", each(9, 10, 11))]) fails :shared_register(Overlap {
+    first: "a",
+    second: "b",
+  })
+}
+
+test "the log says what's wrong with a map's settings" {
+  expect "{BadMap.bad_write_limit}" == "max_write_registers isn't from 1 to 123"
+  expect "{BadMap.cannot_be_writable("fan")}"
+    == "fan is writable, but is a flag, a text or an input register"
+  expect "{BadMap.bad_value_range("target")}" == "target has a range that's backward or not finite"
+  expect "{BadMap.shared_register(Overlap { first: "a", second: "b" })}"
+    == "the settings a and b share a register"
 }

@@ -16,6 +16,9 @@ pub const address_count = 65_536
 // The most registers that fit in one reply.
 export const max_registers = 125
 
+// The most registers that fit in one write.
+export const max_write_registers = 123
+
 // The size in bytes of a refusal, which is the shortest reply that there is.
 export const refusal_size = 5
 

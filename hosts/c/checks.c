@@ -45,11 +45,17 @@ static void check_full_map(int max_registers, int bits, bool has_gaps, size_t ex
     }
 
     wanted[count] = (henhouse_Text){names[i], snprintf(names[i], NAME_SIZE, "%x", number), 0};
-    readings[count] = (henhouse_Reading){wanted[count], its_bank, address, FLAG(.bit = bit)};
+    readings[count] =
+        (henhouse_Reading){wanted[count], its_bank, address, .format = FLAG(.bit = bit)};
     count++;
   }
 
-  henhouse_RegisterMap map = {247, max_registers, {ranges, range_count, 0}, {readings, count, 0}};
+  henhouse_RegisterMap map = {
+      .unit = 247,
+      .max_registers = max_registers,
+      .forbidden = {ranges, range_count, 0},
+      .readings = {readings, count, 0},
+  };
   henhouse_RequestListOrPlanError plan = henhouse_plan(&map, (henhouse_TextSlice){wanted, count});
   assert(plan.kind == henhouse_RequestListOrPlanError_ok && plan.ok.size == expected_requests);
 
@@ -109,8 +115,10 @@ static void check_noise_on_several_threads(void) {
       .unit = 247,
       .max_registers = 4,
       .readings = LIST(henhouse_Reading,
-                       {TEXT("text"), henhouse_Bank_holding, 0, CHARACTERS(.registers = 4)},
-                       {TEXT("float"), henhouse_Bank_holding, 1, FLOAT(.scale = DIVIDED_BY(3))}),
+                       {TEXT("text"), henhouse_Bank_holding, 0,
+                        .format = CHARACTERS(.registers = 4)},
+                       {TEXT("float"), henhouse_Bank_holding, 1,
+                        .format = FLOAT(.scale = DIVIDED_BY(3))}),
   };
   henhouse_RequestListOrPlanError plan =
       henhouse_plan(&map, (henhouse_TextSlice)LIST(henhouse_Text, TEXT("text"), TEXT("float")));
@@ -129,8 +137,8 @@ static void check_reply_sizes(void) {
   henhouse_RegisterMap map = {
       .unit = 247,
       .max_registers = henhouse_max_registers,
-      .readings = LIST(henhouse_Reading,
-                       {TEXT("log"), henhouse_Bank_holding, 0, CHARACTERS(.registers = 125)}),
+      .readings = LIST(henhouse_Reading, {TEXT("log"), henhouse_Bank_holding, 0,
+                                          .format = CHARACTERS(.registers = 125)}),
   };
   henhouse_RequestListOrPlanError plan =
       henhouse_plan(&map, (henhouse_TextSlice)LIST(henhouse_Text, TEXT("log")));
@@ -165,7 +173,7 @@ static void check_forgotten_scale(void) {
       .unit = 1,
       .max_registers = 125,
       .readings = LIST(henhouse_Reading, {TEXT("eggs"), henhouse_Bank_input, 0,
-                                          INTEGER(.encoding = henhouse_Encoding_uint16)}),
+                                          .format = INTEGER(.encoding = henhouse_Encoding_uint16)}),
   };
   henhouse_RequestListOrPlanError plan = henhouse_plan(&map, (henhouse_TextSlice){NULL, 0});
   assert(plan.kind == henhouse_RequestListOrPlanError_failed);
@@ -176,6 +184,19 @@ static void check_forgotten_scale(void) {
   henhouse_drop_Text(&message);
   henhouse_drop_PlanError(&plan.failed);
 }
+
+// A map that was written before there were settings doesn't mention their fields, which is only a
+// warning, and only where it gives its own by position.
+#pragma GCC diagnostic push
+#pragma GCC diagnostic ignored "-Wmissing-field-initializers"
+static void check_map_without_settings(void) {
+  henhouse_Reading fan = {TEXT("fan"), henhouse_Bank_holding, 7, FLAG(.bit = 0)};
+  henhouse_RegisterMap map = {247, 125, {NULL, 0, 0}, {&fan, 1, 0}};
+  henhouse_RequestListOrPlanError plan = henhouse_plan(&map, (henhouse_TextSlice){&fan.name, 1});
+  assert(plan.kind == henhouse_RequestListOrPlanError_ok && plan.ok.size == 1);
+  henhouse_drop_RequestList(&plan.ok);
+}
+#pragma GCC diagnostic pop
 
 static bool stops_plan(henhouse_Reading reading, henhouse_Bank forbidden_bank) {
   henhouse_RegisterMap map = {
@@ -195,24 +216,29 @@ static bool stops_plan(henhouse_Reading reading, henhouse_Bank forbidden_bank) {
 
 // The proofs assume that each enum is one of its constants, and that each name is UTF-8.
 static void check_values_outside_their_types(void) {
-  henhouse_Reading good = {TEXT("eggs"), henhouse_Bank_input, 0, FLAG(.bit = 0)};
+  henhouse_Reading good = {TEXT("eggs"), henhouse_Bank_input, 0, .format = FLAG(.bit = 0)};
   assert(!stops_plan(good, henhouse_Bank_input));
   assert(stops_plan(good, 2));
 
   henhouse_Reading bad[] = {
-      {TEXT("\xb0"), henhouse_Bank_input, 0, FLAG(.bit = 0)},
-      {TEXT("bank"), 2, 0, FLAG(.bit = 0)},
-      {TEXT("kind"), henhouse_Bank_input, 0, {.kind = 4}},
-      {TEXT("encoding"), henhouse_Bank_input, 0, INTEGER(.encoding = 4, .scale = DIVIDED_BY(1))},
-      {TEXT("integer"), henhouse_Bank_input, 0, INTEGER(.word_order = 2, .scale = DIVIDED_BY(1))},
-      {TEXT("float"), henhouse_Bank_input, 0, FLOAT(.word_order = 2, .scale = DIVIDED_BY(1))},
-      {TEXT("text"), henhouse_Bank_input, 0, CHARACTERS(.registers = 1, .byte_order = 2)},
+      {TEXT("\xb0"), henhouse_Bank_input, 0, .format = FLAG(.bit = 0)},
+      {TEXT("bank"), 2, 0, .format = FLAG(.bit = 0)},
+      {TEXT("kind"), henhouse_Bank_input, 0, .format = {.kind = 4}},
+      {TEXT("encoding"), henhouse_Bank_input, 0,
+       .format = INTEGER(.encoding = 4, .scale = DIVIDED_BY(1))},
+      {TEXT("integer"), henhouse_Bank_input, 0,
+       .format = INTEGER(.word_order = 2, .scale = DIVIDED_BY(1))},
+      {TEXT("float"), henhouse_Bank_input, 0,
+       .format = FLOAT(.word_order = 2, .scale = DIVIDED_BY(1))},
+      {TEXT("text"), henhouse_Bank_input, 0,
+       .format = CHARACTERS(.registers = 1, .byte_order = 2)},
   };
   for (size_t i = 0; i < COUNT(bad); i++) assert(stops_plan(bad[i], henhouse_Bank_input));
 }
 
 int main(void) {
   check_forgotten_scale();
+  check_map_without_settings();
   check_values_outside_their_types();
   check_reply_sizes();
   check_noise_on_several_threads();

@@ -10,24 +10,26 @@
 #include "literals.h"
 
 static henhouse_Reading readings[] = {
-    {TEXT("model"), henhouse_Bank_holding, 0, CHARACTERS(.registers = 6)},
+    {TEXT("model"), henhouse_Bank_holding, 0, .format = CHARACTERS(.registers = 6)},
     {TEXT("target_temperature"), henhouse_Bank_holding, 10,
-     INTEGER(.encoding = henhouse_Encoding_int16, .scale = DIVIDED_BY(10))},
+     .format = INTEGER(.encoding = henhouse_Encoding_int16, .scale = DIVIDED_BY(10))},
     {TEXT("house_temperature"), henhouse_Bank_input, 0,
-     INTEGER(.encoding = henhouse_Encoding_int16, .scale = DIVIDED_BY(10),
-             .missing = LIST(int64_t, 0x8000))},
+     .format = INTEGER(.encoding = henhouse_Encoding_int16, .scale = DIVIDED_BY(10),
+                       .missing = LIST(int64_t, 0x8000))},
     {TEXT("outside_temperature"), henhouse_Bank_input, 1,
-     INTEGER(.encoding = henhouse_Encoding_int16, .scale = DIVIDED_BY(10),
-             .missing = LIST(int64_t, 0x8000))},
+     .format = INTEGER(.encoding = henhouse_Encoding_int16, .scale = DIVIDED_BY(10),
+                       .missing = LIST(int64_t, 0x8000))},
     {TEXT("ammonia_ppm"), henhouse_Bank_input, 4,
-     FLOAT(.scale = DIVIDED_BY(1), .missing = LIST(float, -999.9f))},
-    {TEXT("fan_running"), henhouse_Bank_input, 7, FLAG(.bit = 0, .missing = LIST(int64_t, 0xffff))},
-    {TEXT("auger_jammed"), henhouse_Bank_input, 7, FLAG(.bit = 3, .missing = LIST(int64_t, 0xffff))},
+     .format = FLOAT(.scale = DIVIDED_BY(1), .missing = LIST(float, -999.9f))},
+    {TEXT("fan_running"), henhouse_Bank_input, 7,
+     .format = FLAG(.bit = 0, .missing = LIST(int64_t, 0xffff))},
+    {TEXT("auger_jammed"), henhouse_Bank_input, 7,
+     .format = FLAG(.bit = 3, .missing = LIST(int64_t, 0xffff))},
     {TEXT("feed_used_kg"), henhouse_Bank_input, 12,
-     INTEGER(.encoding = henhouse_Encoding_uint32, .word_order = henhouse_Order_low_first,
-             .scale = DIVIDED_BY(100), .missing = LIST(int64_t, 0xffffffff))},
+     .format = INTEGER(.encoding = henhouse_Encoding_uint32, .word_order = henhouse_Order_low_first,
+                       .scale = DIVIDED_BY(100), .missing = LIST(int64_t, 0xffffffff))},
     {TEXT("egg_count"), henhouse_Bank_input, 200,
-     INTEGER(.encoding = henhouse_Encoding_uint32, .scale = DIVIDED_BY(1))},
+     .format = INTEGER(.encoding = henhouse_Encoding_uint32, .scale = DIVIDED_BY(1))},
 };
 
 static const henhouse_RegisterMap map = {
