@@ -1,4 +1,5 @@
-// How a reading is stored in its registers, and how to turn those registers into its value.
+// How a reading is stored in its registers, and how to turn those registers into its value and
+// back.
 
 must not panic
 
@@ -224,6 +225,43 @@ fn Scale.apply(self, raw: F64) -> F64 {
   proof converts_in_range(@offset)
   prove @divisor == 0 or F64(@divisor) >= 1.0 or F64(@divisor) <= -1.0
   (raw * F64(@multiplier) + F64(@offset)) / F64(@divisor)
+}
+
+// Returns the registers that come nearest to this measurement, or none if it's beyond what they can
+// hold. They may be a missing-value code.
+pub fn Format.encode(self, number: F64) -> List<u16>? {
+  match self {
+    :integer(integer) => integer.encode(number)
+    :float(float) => float.encode(number)
+    :flag(_) | :text(_) => none
+  }
+}
+
+fn Integer.encode(self, number: F64) -> List<u16>? {
+  patterns = @encoding.patterns
+  lowest = if @encoding.is_signed { -patterns / 2 } else { 0 }
+  raw = try @scale.undo(number).round().to_int(lowest, lowest + patterns - 1)
+
+  bits = if raw < 0 { raw + patterns } else { raw }
+  if @encoding.registers == 1 { [u16(bits)] } else { split(u32(bits), @word_order) }
+}
+
+fn Float.encode(self, number: F64) -> List<u16>? {
+  raw = F32(@scale.undo(number))
+  if not raw.is_finite() { return none }
+  split(raw.bits(), @word_order)
+}
+
+fn split(bits: u32, order: Order) -> List<u16> {
+  (high, low) = (u16(bits / 0x1_0000), u16(bits % 0x1_0000))
+  match order {
+    :high_first => [high, low]
+    :low_first => [low, high]
+  }
+}
+
+fn Scale.undo(self, number: F64) -> F64 {
+  (number * F64(@divisor) - F64(@offset)) / F64(@multiplier)
 }
 
 // Whether the registers hold a code which means that the sensor is absent.

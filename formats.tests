@@ -129,3 +129,61 @@ test "flaws" {
   expect Format.flag(Flag { bit: each(-1, 16) }).flaw() == :bad_bit
   expect Format.text(Characters { registers: 0 }).flaw() == :bad_text_size
 }
+
+fn encoded(format: Format, number: F64) -> List<u16> {
+  format.encode(number) else panic("the registers can hold {number}")
+}
+
+test "an integer is encoded up to the ends of its registers, and never wraps" {
+  (encoding, lowest, highest) = each(
+    (Encoding.uint16, 0.0, 65_535.0),
+    (Encoding.int16, -32_768.0, 32_767.0),
+    (Encoding.uint32, 0.0, 4_294_967_295.0),
+    (Encoding.int32, -2_147_483_648.0, 2_147_483_647.0),
+  )
+  format = integer(encoding, each(Order.all))
+  expect format.decode(encoded(format, lowest - 0.49)) == :measurement(lowest)
+  expect format.decode(encoded(format, highest + 0.49)) == :measurement(highest)
+  for number in [lowest - 0.5, highest + 0.5, 1e19, -1e300, F64.infinity(), F64.nan()] {
+    expect format.encode(number) is none
+  }
+}
+
+test "an integer's halves round away from zero, and nothing less does" {
+  expect encoded(integer(:int16), 2.5) == [3]
+  expect encoded(integer(:int16), -2.5) == [0xfffd]
+  expect encoded(integer(:int16), each(0.49999999999999994, -0.49999999999999994, -0.0)) == [0]
+}
+
+test "any 32-bit integer is encoded in either word order" (n: i32) {
+  (high, low) = (u16.wrap(n >> 16), u16.wrap(n))
+  expect encoded(integer(:int32), F64(n)) == [high, low]
+  expect encoded(integer(:int32, :low_first), F64(n)) == [low, high]
+  expect encoded(integer(:uint32, :low_first), F64(u32.wrap(n))) == [low, high]
+}
+
+test "a polled value is encoded as the register that it came from, whatever the scale" (
+  word: u16,
+  multiplier: i16,
+  offset: i32,
+  divisor: i16,
+) {
+  if multiplier == 0 or divisor == 0 { return }
+  format = integer(each(:uint16, :int16), scale: Scale { multiplier, offset, divisor })
+  expect format.decode([word]) is :measurement(number) and encoded(format, number) == [word]
+}
+
+test "a float gets the whole scale, and is rounded to the nearest single" {
+  tenths_of_kelvin = Scale { multiplier: 10, offset: -27_315, divisor: 100 }
+  expect encoded(:float(Float { scale: tenths_of_kelvin }), 21.65) == [0x4538, 0x4000]
+  expect encoded(float(:low_first), 25.1) == [0xcccd, 0x41c8]
+  expect encoded(float(), 16_777_217.0) == [0x4b80, 0]
+  expect encoded(float(), 16_777_219.0) == [0x4b80, 2]
+  expect encoded(float(), 1e-60) == [0, 0]
+}
+
+test "a float that would round to an infinity can't be encoded" {
+  expect encoded(float(), 3.4028235e38) == [0x7f7f, 0xffff]
+  expect float().encode(each(3.4028236e38, -1e39, F64.infinity(), F64.nan())) is none
+  expect Format.float(Float { scale: Scale { divisor: 10 } }).encode(each(1e38, 1e308)) is none
+}
