@@ -21,3 +21,23 @@ pub fn answer(request: [u8], register: fn(u8, Int) -> u16) -> List<u8> {
   for address in start..start + count { body.put_be16(register(request[1], address)) }
   with_checksum(body)
 }
+
+// Returns each address that a device would change for this request, with its new contents.
+pub fn written(request: [u8]) -> List<(Int, u16)> {
+  expect request == with_checksum(request[..request.size - 2])
+
+  start = Int(request.load_be16(2))
+  if request[1] == 6 {
+    expect request.size == 8
+    return [(start, request.load_be16(4))]
+  }
+
+  count = Int(request.load_be16(4))
+  expect request[1] == 16
+    and count > 1
+    and request[6] == 2 * count
+    and request.size == 9 + 2 * count
+  List.filled_by(count, i => (start + i, request.load_be16(7 + 2 * i)))
+}
+
+pub fn confirmation(request: [u8]) -> List<u8> { with_checksum(request[..6]) }

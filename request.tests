@@ -74,9 +74,10 @@ test "every refusal is logged by the standard's name for it, or else by its numb
 }
 
 test bad_reply_text {
-  :too_short      => "the reply is too short to be a Modbus frame"
-  :bad_checksum   => "the reply's checksum is wrong"
-  :wrong_unit     => "the reply is from another unit"
-  :wrong_function => "the reply is for another function"
-  :wrong_size     => "the reply's size doesn't fit the request"
+  :too_short          => "the reply is too short to be a Modbus frame"
+  :bad_checksum       => "the reply's checksum is wrong"
+  :wrong_unit         => "the reply is from another unit"
+  :wrong_function     => "the reply is for another function"
+  :wrong_size         => "the reply's size doesn't fit the request"
+  :wrong_confirmation => "the reply confirms another address, count or value"
 }

@@ -1,9 +1,12 @@
-// Modbus RTU frames for reading registers. Numbers are sent high byte first, apart from the
-// checksum.
+// Modbus RTU frames for reading and writing registers. Numbers are sent high byte first, apart from
+// the checksum.
 //
-//   request   unit, function, first address (2 bytes), register count (2), checksum (2)
-//   reply     unit, function, byte count, the registers (2 bytes each), checksum (2)
-//   refusal   unit, function + 0x80, exception code, checksum (2)
+//   read          unit, function, first address (2 bytes), register count (2), checksum (2)
+//   its reply     unit, function, byte count, the registers (2 bytes each), checksum (2)
+//   write one     unit, 6, address (2), the register (2), checksum (2)
+//   write more    unit, 16, first address (2), count (2), byte count, the registers, checksum (2)
+//   confirmation  the write's first six bytes, checksum (2)
+//   refusal       unit, function + 0x80, exception code, checksum (2)
 
 must not panic
 
@@ -22,6 +25,8 @@ export const max_write_registers = 123
 // The size in bytes of a refusal, which is the shortest reply that there is.
 export const refusal_size = 5
 
+pub const confirmation_size = 8
+
 // Unit 0 is a broadcast, which no device answers, and those above 247 are reserved.
 pub type Unit = Int where 1 <= it <= 247
 pub type Address = Int where 0 <= it < address_count
@@ -39,8 +44,22 @@ pub data Query { unit: Unit, bank: Bank, start: Address, count: Count }
 
 pub type Answer = registers(List<u16>) | refused(u8)
 
+// A write of consecutive holding registers.
+pub data Write { unit: Unit, start: Address, words: List<u16> }
+  where 1 <= words.size <= max_write_registers and start + words.size <= address_count
+
+pub type WriteReply =
+  | confirmed
+  | refused(u8)  // The device's exception code.
+
 // Why some bytes aren't a reply to the request.
-pub type BadReply = too_short | bad_checksum | wrong_unit | wrong_function | wrong_size
+pub type BadReply =
+  | too_short
+  | bad_checksum
+  | wrong_unit
+  | wrong_function
+  | wrong_size
+  | wrong_confirmation  // It confirms another address, count or value. Only a write gets this.
 
 BadReply is Shown {
   fn text(self) -> Text {
@@ -50,6 +69,7 @@ BadReply is Shown {
       :wrong_unit => "the reply is from another unit"
       :wrong_function => "the reply is for another function"
       :wrong_size => "the reply's size doesn't fit the request"
+      :wrong_confirmation => "the reply confirms another address, count or value"
     }
   }
 }
@@ -90,6 +110,48 @@ pub fn Query.read_reply(self, reply: [u8]) -> Answer fails BadReply {
   claim if fails :wrong_unit { reply[0] != @unit }
   claim if fails :wrong_function { reply[0] == @unit and not has_function(self, reply) }
   claim if fails :wrong_size { reply[0] == @unit and has_function(self, reply) }
+  claim never (fails :wrong_confirmation)
+
+  if check_envelope(reply, @unit, @bank.function) is some(code) { return :refused(code) }
+  if reply.size != @reply_size() or reply[2] != 2 * @count { fail :wrong_size }
+  :registers(List.filled_by(@count, i => reply.load_be16(3 + 2 * i)))
+}
+
+pub fn Write.frame(self) -> List<u8> {
+  var frame: List<u8> = [u8(@unit), @function()]
+  frame.put_be16(u16(@start))
+  frame.put_be16(@word_or_count())
+  if @words.size > 1 {
+    frame.push(u8(2 * @words.size))
+    for word in @words { frame.put_be16(word) }
+  }
+
+  frame.put_le16(checksum(frame))
+  frame
+}
+
+pub fn Write.read_reply(self, reply: [u8]) -> WriteReply fails BadReply {
+  if check_envelope(reply, @unit, @function()) is some(code) { return :refused(code) }
+  if reply.size != confirmation_size { fail :wrong_size }
+  if reply.load_be16(2) != @start or reply.load_be16(4) != @word_or_count() {
+    fail :wrong_confirmation
+  }
+
+  :confirmed
+}
+
+fn Write.function(self) -> u8 {
+  if @words.size == 1 { 6 } else { 16 }
+}
+
+// What follows the address, both in the request and in its confirmation.
+fn Write.word_or_count(self) -> u16 {
+  if @words.size == 1 { @words[0] } else { u16(@words.size) }
+}
+
+// Checks what every reply has in common, and returns the exception code if it's a refusal.
+fn check_envelope(reply: [u8], unit: Unit, function: u8) -> u8? fails BadReply {
+  proved require function < 0x80
 
   if reply.size < refusal_size { fail :too_short }
 
@@ -97,16 +159,15 @@ pub fn Query.read_reply(self, reply: [u8]) -> Answer fails BadReply {
   end = reply.size - 2
   proof crc_ignores_the_rest(reply[..end], reply, end)
   if reply.load_le16(end) != checksum(reply[..end]) { fail :bad_checksum }
-  if reply[0] != @unit { fail :wrong_unit }
+  if reply[0] != unit { fail :wrong_unit }
 
-  if reply[1] == @bank.function + 0x80 {
+  if reply[1] == function + 0x80 {
     if reply.size != refusal_size { fail :wrong_size }
-    return :refused(reply[2])
+    return reply[2]
   }
 
-  if reply[1] != @bank.function { fail :wrong_function }
-  if reply.size != @reply_size() or reply[2] != 2 * @count { fail :wrong_size }
-  :registers(List.filled_by(@count, i => reply.load_be16(3 + 2 * i)))
+  if reply[1] != function { fail :wrong_function }
+  none
 }
 
 // The CRC of the first `size` bytes, a bit at a time, with the standard's start and polynomial.

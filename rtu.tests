@@ -1,4 +1,4 @@
-import ./helpers { answer, with_checksum }
+import ./helpers { answer, confirmation, with_checksum, written }
 
 // This exchange is a widely published example.
 const example = Query { unit: 17, bank: :holding, start: 0x6b, count: 3 }
@@ -85,4 +85,61 @@ test "a change to any one byte is caught" {
       expect example.read_reply(damaged) fails :bad_checksum
     }
   }
+}
+
+// These two are widely published as well.
+const write_one = Write { unit: 17, start: 1, words: [3] }
+const write_two = Write { unit: 17, start: 1, words: [0x000a, 0x0102] }
+
+test "published writes" {
+  expect write_one.frame() == [0x11, 0x06, 0x00, 0x01, 0x00, 0x03, 0x9a, 0x9b]
+  expect write_one.read_reply(write_one.frame()) == :confirmed
+
+  expect write_two.frame()
+    == [0x11, 0x10, 0x00, 0x01, 0x00, 0x02, 0x04, 0x00, 0x0a, 0x01, 0x02, 0xc6, 0xf0]
+  expect write_two.read_reply([0x11, 0x10, 0x00, 0x01, 0x00, 0x02, 0x12, 0x98]) == :confirmed
+}
+
+test "every size of write is sent and confirmed, up to the last address" {
+  for count in 1..=123 {
+    start = 65_536 - count
+    write = Write { unit: 247, start, words: List.filled_by(count, i => u16(start + i - 300)) }
+    expect written(write.frame()) == List.filled_by(count, i => (start + i, write.words[i]))
+    expect write.read_reply(confirmation(write.frame())) == :confirmed
+  }
+}
+
+test "a refused write gives its code" (code: u8) {
+  expect write_one.read_reply(with_checksum([17, 0x86, code])) == :refused(code)
+  expect write_two.read_reply(with_checksum([17, 0x90, code])) == :refused(code)
+}
+
+test "a bad reply to a write fails for the first thing that's wrong with it" {
+  expect write_two.read_reply(with_checksum([18, 6])) fails :too_short
+  expect write_two.read_reply([18, 6, 0, 9, 0, 0]) fails :bad_checksum
+  expect write_two.read_reply(with_checksum([18, 6, 0, 9])) fails :wrong_unit
+  expect write_two.read_reply(with_checksum([17, 6, 0, 9])) fails :wrong_function
+  expect write_two.read_reply(with_checksum([17, 0x86, 2])) fails :wrong_function
+  expect write_one.read_reply(with_checksum([17, 16, 0, 1, 0, 3])) fails :wrong_function
+  expect write_two.read_reply(with_checksum([17, 0x90, 0, 1, 0, 2])) fails :wrong_size
+  expect write_two.read_reply(with_checksum([17, 16, 0, 9, 0])) fails :wrong_size
+  expect write_two.read_reply(confirmation(write_two.frame()) + [0]) fails :wrong_size
+}
+
+test "a confirmation has to match in every byte of its address, and of its count or value" {
+  write = each(write_one, write_two)
+  var body = copy write.frame()[..6]
+  body[each(2..6)] ^= 1
+  expect write.read_reply(with_checksum(body)) fails :wrong_confirmation
+}
+
+test "the whole echo of a longer write is rejected" {
+  expect write_two.read_reply(write_two.frame()) fails :wrong_size
+}
+
+// To reject these bytes would be to reject the device whenever it confirms this write.
+test "the start of a longer write's echo can be the same bytes as its confirmation" {
+  write = Write { unit: 17, start: 6148, words: [0x3900, 0] }
+  expect write.frame()[..confirmation_size] == confirmation(write.frame())
+  expect write.read_reply(write.frame()[..confirmation_size]) == :confirmed
 }
