@@ -38,6 +38,9 @@ pub data Reading {
 // In the units that a poll returns. Both ends are included, and have to be finite.
 pub data ValueRange { lowest: F64, highest: F64 }
 
+// A NaN is in no range.
+pub fn ValueRange.has(self, number: F64) -> Bool { @lowest <= number <= @highest }
+
 // The address after the reading's last register.
 pub fn Reading.end(self) -> Int {
   proved require @is_sound()

@@ -1,0 +1,61 @@
+import ./formats { Float, Format, Integer, Scale }
+import ./register_map { ValueRange }
+
+fn setting(format: Format, lowest: F64, highest: F64) -> Reading {
+  Reading {
+    name: "s",
+    bank: :holding,
+    address: 0,
+    format,
+    writable: ValueRange { lowest, highest },
+  }
+}
+
+const tenths = Integer { encoding: :int16, scale: Scale { divisor: 10 } }
+
+test "both ends of a range are accepted, and nothing beyond them" {
+  target = setting(each(Format.integer(tenths), Format.float(Float {})), 15.0, 32.0)
+  expect accept(target, 15.0).value == 15.0
+  expect accept(target, 32.0).value == 32.0
+
+  // The first two would round into the range.
+  for number in [15.0.nextafter(0.0), 32.0.nextafter(99.0), F64.nan(), F64.infinity()] {
+    expect accept(target, number) fails :out_of_range
+  }
+}
+
+test "an integer can't round out of either end of its range" {
+  narrow = setting(:integer(tenths), 15.04, 15.16)
+  expect accept(narrow, 15.14).value == 15.1
+  expect accept(narrow, each(15.04, 15.16)) fails :out_of_range
+}
+
+test "a float may round out of its range" {
+  expect accept(setting(:float(Float {}), 5.0, 25.1), 25.1).value == 25.100000381469727
+}
+
+test "a range that's wider than the registers doesn't make a number fit" {
+  expect accept(setting(:integer(tenths), -1e300, 1e300), 3276.8) fails :does_not_fit
+  expect accept(setting(:float(Float {}), -1e300, 1e300), -1e39) fails :does_not_fit
+}
+
+test "an integer is never stored as a missing-value code, however that's written" {
+  short = setting(:integer(Integer { ..tenths, missing: [7, each(-1, 0xffff)] }), -5.0, 5.0)
+  expect accept(short, each(-0.1, -0.05, 0.7)) fails :missing_code
+  expect accept(short, -0.04).words == [0]
+
+  swapped = Integer { encoding: :uint32, word_order: :low_first, missing: [0x1_0000] }
+  expect accept(setting(:integer(swapped), 0.0, 1e6), 65_536.0) fails :missing_code
+  expect accept(setting(:integer(swapped), 0.0, 1e6), 1.0).words == [1, 0]
+}
+
+test "a float is never stored as a missing-value code, even by rounding" {
+  alarm = setting(:float(Float { missing: [-999.9, 0.0] }), -1000.0, 1000.0)
+  expect accept(alarm, each(-999.9, -999.900001, 0.0, 1e-60)) fails :missing_code
+  expect accept(alarm, -0.0).words == [0x8000, 0]
+}
+
+test "a reading with no range isn't writable" {
+  age = Reading { ..setting(:integer(tenths), 0.0, 9.0), writable: none }
+  expect accept(age, 1.0) fails :not_writable
+}
