@@ -1,14 +1,17 @@
 // Turns named readings into Modbus RTU requests, and decodes the replies. The caller keeps the
 // serial port and the schedule. It calls `plan` once, and then at each poll sends each request's
-// `frame`, and passes what comes back to its `decode`.
+// `frame`, and passes what comes back to its `decode`. To change settings, it calls
+// `plan_writes`, which is in writes.stet.
 
 must not panic
 
-part proofs/plans
+part writes, proofs/plans
 
 import ./register_map { AddressRange, BadMap, Reading, RegisterMap }
 import ./request { Request, holds }
-import ./rtu { Bank, Query }
+import ./rtu { Bank, Query, Unit }
+import ./setting { Accepted, Fault, accept }
+import ./write_request { WriteRequest }
 
 // Each case but the first has the name of a wanted reading.
 pub type PlanError =

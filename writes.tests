@@ -1,0 +1,164 @@
+import codec
+import ./formats { Encoding, Float, Format, Integer, Scale }
+import ./register_map { Overlap, ValueRange }
+
+fn setting(name: Str, address: Int, format: Format, lowest: F64, highest: F64) -> Reading {
+  Reading { name, bank: :holding, address, format, writable: ValueRange { lowest, highest } }
+}
+
+fn integer(encoding: Encoding, scale: Scale = Scale {}, missing: [Int] = []) -> Format {
+  :integer(Integer { encoding, word_order: :low_first, scale, missing })
+}
+
+fn house(max_write_registers: Int = 3) -> RegisterMap {
+  tenths = integer(:int16, Scale { divisor: 10 })
+  from_fahrenheit = integer(:int16, Scale { multiplier: 5, offset: -160, divisor: 9 })
+  readings = [
+    setting("target", 10, tenths, 15.0, 32.0),
+    setting("night_offset", 11, tenths, -5.0, 5.0),
+    setting("ration", 12, integer(:uint32, Scale { divisor: 100 }), 0.0, 5000.0),
+    setting("ammonia_alarm", 15, :float(Float {}), 5.0, 25.1),
+    setting("heater", 20, integer(:uint16), 0.0, 100.0),
+    setting("brooder", 30, from_fahrenheit, 15.0, 21.0),
+    setting("airflow", 40, integer(:uint16, missing: [9999]), 0.0, 70_000.0),
+    Reading { name: "flock_age", bank: :holding, address: 50, format: integer(:uint16) },
+  ]
+
+  forbidden = [AddressRange { bank: :holding, first: 20, last: 20 }]
+  RegisterMap { unit: 17, max_registers: 125, forbidden, readings, max_write_registers }
+}
+
+fn set(map: RegisterMap, pairs: [(Str, F64)]) -> List<WriteRequest> fails WriteError {
+  plan_writes(map, pairs.map(((name, number)) => Change { name, number }))
+}
+
+fn bytes(hex: Str) -> List<u8> { codec.from_hex(hex.replace(" ", "")) else panic("it's hex") }
+
+fn shown(requests: [WriteRequest]) -> List<Text> {
+  requests.map(request => {
+    frame = request.frame().map(byte => Int(byte).hex(2)).join(" ")
+    "{frame}: {request.settings().map(each => "{each.name} {each.value}").join(", ")}"
+  })
+}
+
+fn complaint(map: RegisterMap, pairs: [(Str, F64)]) -> Text {
+  _ = set(map, pairs) catch problem { return write_error_text(problem) }
+  "no complaint"
+}
+
+fn expect_fault(map: RegisterMap, pairs: [(Str, F64)], name: Str, fault: Fault) {
+  expect set(map, pairs) fails :bad_change(bad) and bad == BadChange { name, fault }
+}
+
+test "one setting, and its replies" {
+  requests = set(house(), [("target", 21.5)])
+  expect shown(requests) == ["11 06 00 0a 00 d7 eb 06: target 21.5"]
+
+  request = requests[0]
+  expect request.reply_size() == 8
+  expect request.check_reply(bytes("11 06 00 0a 00 d7 eb 06")) == :confirmed
+  expect request.check_reply(bytes("11 86 03 03 a4")) == :refused(3)
+  expect request.check_reply(bytes("11 06 00 0a 00 d2 2b 05")) fails :wrong_confirmation
+  expect request.check_reply(bytes("11 06 00 0a 00 d7 eb 07")) fails :bad_checksum
+}
+
+test "neighbors share a request, up to the write limit" {
+  pairs = [("ration", 1234.56), ("night_offset", -1.25), ("target", 21.25)]
+  requests = set(house(), pairs)
+  expect shown(requests) == [
+    "11 10 00 0a 00 02 04 00 d5 ff f3 37 5d: target 21.3, night_offset -1.3",
+    "11 10 00 0c 00 02 04 e2 40 00 01 51 56: ration 1234.56",
+  ]
+  expect requests[1].reply_size() == 8
+  expect requests[1].check_reply(bytes("11 10 00 0c 00 02 83 5b")) == :confirmed
+  expect requests[0].check_reply(bytes("11 10 00 0c 00 02 83 5b")) fails :wrong_confirmation
+
+  expect shown(set(house(4), pairs)) == [
+    "11 10 00 0a 00 04 08 00 d5 ff f3 e2 40 00 01 dc d5: target 21.3, night_offset -1.3, ration 1234.56",
+  ]
+}
+
+test "a write never passes over a setting that wasn't named, or splits one" {
+  pairs = [("target", 21.5), ("ration", 1234.56)]
+  expect shown(set(house(4), pairs)) == [
+    "11 06 00 0a 00 d7 eb 06: target 21.5",
+    "11 10 00 0c 00 02 04 e2 40 00 01 51 56: ration 1234.56",
+  ]
+  expect_fault(house(1), pairs, "ration", :too_wide)
+}
+
+test "the top of a range" {
+  expect shown(set(house(), [("ammonia_alarm", 25.1)]))
+    == ["11 10 00 0f 00 02 04 41 c8 cc cd e6 78: ammonia_alarm 25.100000381469727"]
+  expect shown(set(house(), [("target", 32.0)])) == ["11 06 00 0a 01 40 ab 38: target 32"]
+  expect_fault(house(), [("target", each(32.01, F64.nan()))], "target", :out_of_range)
+}
+
+test "a scale with an offset" {
+  expect shown(set(house(), [("brooder", 19.8)])) == ["11 06 00 1e 00 44 eb 6f: brooder 20"]
+  expect_fault(house(), [("brooder", 21.0)], "brooder", :out_of_range)
+}
+
+test "a number in range may still not be one that the register can take" {
+  expect shown(set(house(), [("airflow", 65_535.0)])) == ["11 06 00 28 ff ff 0a e2: airflow 65535"]
+  expect_fault(house(), [("airflow", 65_536.0)], "airflow", :does_not_fit)
+  expect_fault(house(), [("airflow", each(9999.0, 9998.6))], "airflow", :missing_code)
+}
+
+test "one bad change fails them all, and is the one that's named" {
+  (name, number, fault) = each(
+    ("heater", 1.0, Fault.forbidden),
+    ("flock_age", 30.0, Fault.not_writable),
+    ("Target", 21.5, Fault.unknown_name),
+    ("target", 21.5, Fault.given_twice),
+  )
+  expect_fault(house(), [("target", 21.5), (name, number)], name, fault)
+  expect_fault(house(), [(name, number), ("target", 21.5)], name, fault)
+}
+
+test "no changes give no requests" { expect set(house(), []).is_empty() }
+
+fn expect_mistake(map: RegisterMap, mistake: BadMap) {
+  expect plan(map, ["flock_age"]) fails :bad_map(found) and found == mistake
+  expect set(map, [("airflow", 1.0)]) fails :bad_map(problem) and problem == mistake
+  expect set(map, []) fails :bad_map(_)
+}
+
+test "a mistake in the settings fails a poll as well as a write" {
+  expect_mistake(house(each(0, 124)), :bad_write_limit)
+
+  var in_input = house(), backward = house(), shared = house()
+  in_input.readings[0].bank = :input
+  expect_mistake(in_input, :cannot_be_writable("target"))
+  backward.readings[0].writable = ValueRange { lowest: 32.0, highest: 15.0 }
+  expect_mistake(backward, :bad_value_range("target"))
+  shared.readings[1].address = 13
+  expect_mistake(shared, :shared_register(Overlap { first: "night_offset", second: "ration" }))
+}
+
+test "a map with no settings needs no write limit, and polls the same" {
+  readings = house().readings.map(reading => Reading { ..reading, writable: none })
+  plain = RegisterMap { unit: 17, max_registers: 125, forbidden: house().forbidden, readings }
+  expect_fault(plain, [("target", 21.5)], "target", :not_writable)
+
+  requests = plan(each(plain, house()), ["target", "ration", "flock_age"])
+  expect requests.map(request => (request.query.start, request.query.count, request.names()))
+    == [(10, 4, ["target", "ration"]), (50, 1, ["flock_age"])]
+}
+
+test "the log says which change can't be made, and why" {
+  expect complaint(house(0), []) == "bad register map: max_write_registers isn't from 1 to 123"
+  expect complaint(house(), [("foxes", 0.0)]) == "can't set foxes: the map has no such name"
+  expect complaint(house(), [("flock_age", 1.0)]) == "can't set flock_age: it isn't writable"
+  expect complaint(house(), [("ration", 1.0), ("ration", 2.0)])
+    == "can't set ration: it's given twice"
+  expect complaint(house(1), [("ration", 1.0)])
+    == "can't set ration: it has more registers than the device takes in one write"
+  expect complaint(house(), [("heater", 1.0)]) == "can't set heater: it's at a forbidden address"
+  expect complaint(house(), [("brooder", 21.0)])
+    == "can't set brooder: the number is outside its range, or would be once it's rounded"
+  expect complaint(house(), [("airflow", 65_536.0)])
+    == "can't set airflow: its registers can't hold the number"
+  expect complaint(house(), [("airflow", 9999.0)])
+    == "can't set airflow: the number would be stored as a missing-value code"
+}
