@@ -1,6 +1,8 @@
 import codec
-import ./formats { Encoding, Float, Format, Integer, Scale }
+import ./formats { Encoding, Float, Format, Integer, Order, Scale }
+import ./helpers { answer, confirmation, written }
 import ./register_map { Overlap, ValueRange }
+import ./request { Sample }
 
 fn setting(name: Str, address: Int, format: Format, lowest: F64, highest: F64) -> Reading {
   Reading { name, bank: :holding, address, format, writable: ValueRange { lowest, highest } }
@@ -161,4 +163,150 @@ test "the log says which change can't be made, and why" {
     == "can't set airflow: its registers can't hold the number"
   expect complaint(house(), [("airflow", 9999.0)])
     == "can't set airflow: the number would be stored as a missing-value code"
+}
+
+test "only a forbidden holding register stops a write, at either end of a setting" {
+  forbidding = [
+    AddressRange { bank: :holding, first: 14, last: 14 },
+    AddressRange { bank: :input, first: 0, last: 99 },
+    AddressRange { bank: :holding, first: 2, last: 11 },
+    AddressRange { bank: :holding, first: 3, last: 4 },
+  ]
+  map = RegisterMap { ..house(), forbidden: forbidding }
+  expect set(map, [("ration", 1.0), ("ammonia_alarm", 9.0)]).size == 2
+  expect_fault(map, [("night_offset", 1.0)], "night_offset", :forbidden)
+
+  address = each(12, 13)
+  half = AddressRange { bank: :holding, first: address, last: address }
+  expect_fault(
+    RegisterMap { ..map, forbidden: forbidding + [half] },
+    [("ration", 1.0)],
+    "ration",
+    :forbidden,
+  )
+}
+
+test "the longest write can end at the last address" {
+  readings =
+    List.filled_by(124, i => setting("s{i}", 65_412 + i, integer(:uint16), 0.0, 9.0)).reversed()
+  requests = plan_writes(RegisterMap { ..house(123), readings }, readings.map(reading => Change {
+    name: reading.name,
+    number: 9.0,
+  }))
+
+  expect requests.map(request => request.frame().size) == [255, 8]
+  expect written(requests[1].frame()) == [(65_535, 9)]
+}
+
+test "the write limit is apart from the read limit" {
+  map = RegisterMap { ..house(), max_registers: 1 }
+  expect set(map, [("ration", 1.0)]).size == 1
+  expect plan(map, ["ration"]) fails :too_wide("ration")
+}
+
+// A small device's settings, from the lowest address up. Most of them touch, and most are changed.
+type Die = Int where 0 <= it < 6
+data Slot { encoding: Encoding?, word_order: Order, gap: Die, skip: Die, number: i16, rank: u8 }
+
+// A change as the model sees it.
+data Wish { name: Text, address: Int, width: Int, number: F64, value: F64, rank: u8 }
+
+// The scale is (raw * -2 + 6) / 8, and a number is in sixteenths, so every step here is exact.
+fn small_house(slots: [Slot], limit: Int) -> (RegisterMap, List<Wish>) {
+  scale = Scale { multiplier: -2, offset: 6, divisor: 8 }
+  var readings = List<Reading>(), wishes = List<Wish>(), address = 0
+  for i, slot in slots.first_items(12) {
+    if slot.gap == 5 { address += 1 }
+    is_unsigned = slot.encoding is some(:uint16 | :uint32)
+    quarters = if is_unsigned { Int(slot.number).abs() } else { Int(slot.number) }
+    number = F64(12 - quarters) / 16.0
+
+    var format = Format.float(Float { word_order: slot.word_order, scale }), value = number
+    if slot.encoding is some(encoding) {
+      format = :integer(Integer { encoding, word_order: slot.word_order, scale })
+      value = F64(3 - quarters.sign() * ((quarters.abs() + 2) / 4)) / 4.0
+    }
+
+    width = if slot.encoding is some(:uint16 | :int16) { 1 } else { 2 }
+    readings.push(setting("s{i}", address, format, -5000.0, 5000.0))
+    if slot.skip != 5 {
+      wishes.push(Wish { name: "s{i}", address, width, number, value, rank: slot.rank })
+    }
+
+    address += width
+  }
+
+  (RegisterMap { ..house(limit), forbidden: [], readings: readings.reversed() }, wishes)
+}
+
+fn plan_wishes(map: RegisterMap, wishes: [Wish]) -> List<WriteRequest> fails WriteError {
+  shuffled = wishes.sorted_by(wish => wish.rank)
+  plan_writes(map, shuffled.map(wish => Change { name: wish.name, number: wish.number }))
+}
+
+// The addresses of each request, with each setting joining the last request if it can.
+fn grouped_addresses(wishes: [Wish], limit: Int) -> List<List<Int>> {
+  var groups = List<List<Int>>()
+  for wish in wishes {
+    joins =
+      groups.last() is some(last) and last.has(wish.address - 1) and last.size + wish.width <= limit
+    if not joins { groups.push([]) }
+    for i in 0..wish.width { groups[groups.size - 1].push(wish.address + i) }
+  }
+
+  groups
+}
+
+test "a device's named registers change and no others, and each polls as it was promised" (
+  slots: List<Slot>,
+  spare: Die,
+) {
+  limit = 2 + spare
+  (map, wishes) = small_house(slots, limit)
+  requests = plan_wishes(map, wishes)
+  expect requests.map(request => written(request.frame()).map(change => change.0))
+    == grouped_addresses(wishes, limit)
+  expect requests.flat_map(request => request.settings()).map(each => (each.name, each.value))
+    == wishes.map(wish => (wish.name, wish.value))
+
+  var registers = List.filled(36, u16(0xffff))
+  for request in requests {
+    for (address, word) in written(request.frame()) { registers[address] = word }
+    expect request.check_reply(confirmation(request.frame())) == :confirmed
+  }
+
+  for wish in wishes {
+    poll = plan(map, [wish.name])[0]
+    expect poll.decode(answer(poll.frame(), (_, address) => registers[address]))
+      == :samples([Sample { name: wish.name, value: :measurement(wish.value) }])
+  }
+}
+
+test "changes fail exactly if a setting is too wide or forbidden, wherever the ranges lie" (
+  slots: List<Slot>,
+  spare: Die,
+  gaps: List<(Bank, u8, Die)>,
+) {
+  limit = 1 + spare
+  (open, wishes) = small_house(slots, limit)
+  forbidden = gaps.first_items(3).map(((bank, first, more)) => {
+    AddressRange { bank, first: first % 24, last: first % 24 + more }
+  })
+
+  var faults = List<BadChange>()
+  for wish in wishes {
+    if wish.width > limit { faults.push(BadChange { name: wish.name, fault: :too_wide }) }
+    for address in wish.address..wish.address + wish.width {
+      if forbidden.any(range => range.bank is :holding and range.first <= address <= range.last) {
+        faults.push(BadChange { name: wish.name, fault: :forbidden })
+      }
+    }
+  }
+
+  map = RegisterMap { ..open, forbidden }
+  if faults.is_empty() {
+    expect plan_wishes(map, wishes).size == grouped_addresses(wishes, limit).size
+  } else {
+    expect plan_wishes(map, wishes) fails :bad_change(bad) and faults.has(bad)
+  }
 }
