@@ -44,5 +44,41 @@ $out/poll "$(printf '\377')" 2> $out/error.txt || status=$?
 test $status = 1
 grep -q "^poll: .*isn't of its type" $out/error.txt
 
+compile set
+$out/set ration 1234.56 night_offset -1.25 target 21.25 > $out/set.txt
+diff - $out/set.txt <<'END'
+request 11 10 00 0a 00 02 04 00 d5 ff f3 37 5d
+  target: 21.3
+  night_offset: -1.3
+request 11 10 00 0c 00 02 04 e2 40 00 01 51 56
+  ration: 1234.56
+END
+
+status=0
+$out/set ammonia_alarm 25.1 target 21.5 > $out/set.txt || status=$?
+test $status = 1
+diff - $out/set.txt <<'END'
+request 11 06 00 0a 00 d7 eb 06
+  target: 21.5
+request 11 10 00 0f 00 02 04 41 c8 cc cd e6 78
+  ammonia_alarm: refused (illegal data address)
+END
+
+# Nothing is sent, even for a change that's good.
+expect_set_error() {
+  message=$1
+  shift
+  status=0
+  $out/set "$@" > $out/error.txt 2>&1 || status=$?
+  test $status = 1
+  echo "$message" | diff - $out/error.txt
+}
+
+expect_set_error "set: can't set flock_age: it isn't writable" target 21.5 flock_age 30
+expect_set_error "set: can't set target: the number is outside its range, or would be once it's rounded" \
+  target nan
+expect_set_error "set: 21,5 isn't a number" ration 9 target 21,5
+expect_set_error "usage: set [NAME NUMBER]..." ration 9 target
+
 compile checks
 $out/checks

@@ -6,11 +6,12 @@
 #include <stdbool.h>
 #include <stddef.h>
 #include <stdint.h>
+#include <string.h>
 
 enum { HOLDING, INPUT, MAX_FRAME = 256 };
 
 typedef struct {
-  int unit, max_registers;
+  int unit, max_registers, max_write_registers;
   uint16_t registers[2][65536];
   bool is_forbidden[2][65536];
 } Controller;
@@ -39,7 +40,8 @@ static size_t refuse(uint8_t *reply, uint8_t code) {
 }
 
 // Returns the size of the reply, which is 0 if the controller stays silent.
-static size_t exchange(const Controller *controller, const uint8_t request[8], uint8_t *reply) {
+static inline size_t exchange(const Controller *controller, const uint8_t request[8],
+                              uint8_t *reply) {
   if (request[0] != controller->unit || frame_checksum(request, 8) != 0) return 0;
 
   int function = request[1];
@@ -59,6 +61,31 @@ static size_t exchange(const Controller *controller, const uint8_t request[8], u
 
   reply[2] = 2 * count;
   return seal(reply, size);
+}
+
+// The same for a write, which changes all of its registers or none.
+static inline size_t exchange_write(Controller *controller, const uint8_t *request, size_t size,
+                                    uint8_t *reply) {
+  if (size < 8 || request[0] != controller->unit || frame_checksum(request, size) != 0) return 0;
+
+  int function = request[1], start = request[2] << 8 | request[3];
+  int count = function == 6 ? 1 : request[4] << 8 | request[5];
+  memcpy(reply, request, 6);
+  if (function != 6 && function != 16) return refuse(reply, 1);
+  if (count < 1 || count > controller->max_write_registers) return refuse(reply, 3);
+  if (function == 6 ? size != 8 : request[6] != 2 * count || size != 9u + request[6]) {
+    return refuse(reply, 3);
+  }
+
+  for (int address = start; address < start + count; address++) {
+    if (address > 65535 || controller->is_forbidden[HOLDING][address]) return refuse(reply, 2);
+  }
+
+  const uint8_t *words = request + (function == 6 ? 4 : 7);
+  for (int i = 0; i < count; i++) {
+    controller->registers[HOLDING][start + i] = words[2 * i] << 8 | words[2 * i + 1];
+  }
+  return seal(reply, 6);
 }
 
 #endif

@@ -12,6 +12,7 @@
 #define FLAG(...) {.kind = henhouse_Format_flag, .flag = {__VA_ARGS__}}
 #define CHARACTERS(...) {.kind = henhouse_Format_text, .text = {__VA_ARGS__}}
 #define DIVIDED_BY(n) {.multiplier = 1, .offset = 0, .divisor = (n)}
+#define BETWEEN(low, high) {.is_some = true, .value = {.lowest = (low), .highest = (high)}}
 
 // The arguments for a "%.*s". The library's text has no zero byte after it.
 #define SHOW(text) (int)(text).size, (text).data
