@@ -1,4 +1,4 @@
-// Tests the built library from C: a map that fills both banks, and noise on the line.
+// Tests the built library from C: maps that fill the banks, and noise on the line.
 #include <assert.h>
 #include <pthread.h>
 #include <stdio.h>
@@ -236,6 +236,151 @@ static void check_values_outside_their_types(void) {
   for (size_t i = 0; i < COUNT(bad); i++) assert(stops_plan(bad[i], henhouse_Bank_input));
 }
 
+// A setting is named for its address, which also gives the number that it's set to.
+static double number_for(int address) { return (address * 7 % 60000 - 30000) / 10.0; }
+
+// Checks a write's reply, and that its settings come from `address` up. Returns the next address.
+static int send_write(const henhouse_WriteRequest *request, int address, int step) {
+  uint8_t bytes[MAX_FRAME];
+  henhouse_U8List frame = henhouse_WriteRequest_frame(request);
+  size_t size = exchange_write(&controller, frame.data, frame.size, bytes);
+  henhouse_drop_U8List(&frame);
+  assert((int64_t)size == henhouse_WriteRequest_reply_size(request));
+  henhouse_WriteReplyOrBadReply reply =
+      henhouse_WriteRequest_check_reply(request, (henhouse_Bytes){bytes, size});
+  assert(reply.kind == henhouse_WriteReplyOrBadReply_ok);
+  assert(reply.ok.kind == henhouse_WriteReply_confirmed);
+
+  henhouse_NewValueList settings = henhouse_WriteRequest_settings(request);
+  for (size_t i = 0; i < settings.size; i++, address += step) {
+    char name[NAME_SIZE];
+    snprintf(name, sizeof name, "%.*s", SHOW(settings.data[i].name));
+    assert(strtol(name, NULL, 16) == address && settings.data[i].value == number_for(address));
+  }
+  henhouse_drop_NewValueList(&settings);
+  return address;
+}
+
+// Changes a setting of `width` registers at every `step`th holding address, in a scrambled order,
+// and polls them all back. The addresses between them are forbidden.
+static void check_full_write(int limit, int width, int step, size_t expected_requests) {
+  static char names[ADDRESSES][NAME_SIZE];
+  static henhouse_Text wanted[ADDRESSES];
+  static henhouse_Change changes[ADDRESSES];
+  static henhouse_Reading readings[ADDRESSES];
+  static henhouse_AddressRange ranges[ADDRESSES];
+  size_t count = 0, range_count = 0;
+  henhouse_Encoding encoding = width == 1 ? henhouse_Encoding_int16 : henhouse_Encoding_int32;
+
+  controller.max_registers = 125;
+  controller.max_write_registers = limit;
+  for (size_t i = 0; i < ADDRESSES; i++) {
+    int address = i * 40503 % ADDRESSES;
+    controller.registers[HOLDING][address] = rand();
+    controller.is_forbidden[HOLDING][address] = address % step >= width;
+    if (controller.is_forbidden[HOLDING][address]) {
+      ranges[range_count++] = (henhouse_AddressRange){henhouse_Bank_holding, address, address};
+    }
+    if (address % step != 0) continue;
+
+    wanted[count] = (henhouse_Text){names[i], snprintf(names[i], NAME_SIZE, "%x", address), 0};
+    changes[count] = (henhouse_Change){wanted[count], number_for(address)};
+    readings[count] = (henhouse_Reading){
+        wanted[count], henhouse_Bank_holding, address, .writable = BETWEEN(-3000, 3000),
+        .format = INTEGER(.encoding = encoding, .scale = DIVIDED_BY(10))};
+    count++;
+  }
+
+  henhouse_RegisterMap map = {
+      .unit = 247,
+      .max_registers = 125,
+      .max_write_registers = limit,
+      .forbidden = {ranges, range_count, 0},
+      .readings = {readings, count, 0},
+  };
+  henhouse_WriteRequestListOrWriteError writes =
+      henhouse_plan_writes(&map, (henhouse_ChangeSlice){changes, count});
+  assert(writes.kind == henhouse_WriteRequestListOrWriteError_ok);
+  assert(writes.ok.size == expected_requests);
+  henhouse_RequestListOrPlanError polls = henhouse_plan(&map, (henhouse_TextSlice){wanted, count});
+  assert(polls.kind == henhouse_RequestListOrPlanError_ok);
+
+  // The requests mustn't point into the map.
+  memset(names, 0, sizeof names);
+
+  int address = 0;
+  for (size_t i = 0; i < writes.ok.size; i++) {
+    address = send_write(&writes.ok.data[i], address, step);
+  }
+  assert(address == ADDRESSES);
+  henhouse_drop_WriteRequestList(&writes.ok);
+
+  address = 0;
+  for (size_t i = 0; i < polls.ok.size; i++) {
+    henhouse_ReplyOrBadReply reply = ask(&polls.ok.data[i]);
+    assert(reply.kind == henhouse_ReplyOrBadReply_ok && reply.ok.kind == henhouse_Reply_samples);
+    for (size_t j = 0; j < reply.ok.samples.size; j++, address += step) {
+      henhouse_Value value = reply.ok.samples.data[j].value;
+      assert(value.kind == henhouse_Value_measurement && value.measurement == number_for(address));
+    }
+    henhouse_drop_Reply(&reply.ok);
+  }
+
+  assert(address == ADDRESSES);
+  henhouse_drop_RequestList(&polls.ok);
+}
+
+// Checks random frames of every size against a write of two registers at address 258. Many are
+// within a byte of its confirmation.
+static void *check_write_noise(void *request) {
+  const uint8_t confirmation[] = {247, 16, 1, 2, 0, 2};
+  uint8_t bytes[300];
+  unsigned seed = 1;
+  int confirmed = 0;
+  for (int round = 0; round < 100000; round++) {
+    size_t size = round % 2 ? 8 : (size_t)round / 2 % sizeof bytes;
+    for (size_t i = 0; i < size; i++) bytes[i] = rand_r(&seed) >> 8;
+    for (size_t i = 0; i < sizeof confirmation; i++) {
+      if (rand_r(&seed) % 8) bytes[i] = confirmation[i];
+    }
+    if (size >= 2 && rand_r(&seed) % 8) seal(bytes, size - 2);
+
+    bool is_intact = frame_checksum(bytes, size) == 0 && size >= 5 && bytes[0] == 247;
+    bool is_confirmation = is_intact && size == 8 && memcmp(bytes, confirmation, 6) == 0;
+    bool is_refusal = is_intact && size == 5 && bytes[1] == 0x90;
+    henhouse_WriteReplyOrBadReply reply =
+        henhouse_WriteRequest_check_reply(request, (henhouse_Bytes){bytes, size});
+    assert((reply.kind == henhouse_WriteReplyOrBadReply_ok) == (is_confirmation || is_refusal));
+    if (reply.kind != henhouse_WriteReplyOrBadReply_ok) continue;
+    assert((reply.ok.kind == henhouse_WriteReply_confirmed) == is_confirmation);
+    confirmed += is_confirmation;
+  }
+
+  assert(confirmed > 10000);
+  return NULL;
+}
+
+static void check_write_noise_on_several_threads(void) {
+  henhouse_Reading alarm = {TEXT("alarm"), henhouse_Bank_holding, 258, .writable = BETWEEN(0, 9),
+                            .format = FLOAT(.scale = DIVIDED_BY(1))};
+  henhouse_RegisterMap map = {
+      .unit = 247,
+      .max_registers = 2,
+      .max_write_registers = henhouse_max_write_registers,
+      .readings = {&alarm, 1, 0},
+  };
+  henhouse_WriteRequestListOrWriteError plan =
+      henhouse_plan_writes(&map, (henhouse_ChangeSlice)LIST(henhouse_Change, {TEXT("alarm"), 5}));
+  assert(plan.kind == henhouse_WriteRequestListOrWriteError_ok && plan.ok.size == 1);
+
+  pthread_t threads[4];
+  for (size_t i = 0; i < COUNT(threads); i++) {
+    if (pthread_create(&threads[i], NULL, check_write_noise, &plan.ok.data[0]) != 0) abort();
+  }
+  for (size_t i = 0; i < COUNT(threads); i++) pthread_join(threads[i], NULL);
+  henhouse_drop_WriteRequestList(&plan.ok);
+}
+
 int main(void) {
   check_forgotten_scale();
   check_map_without_settings();
@@ -245,5 +390,10 @@ int main(void) {
   check_full_map(1, 1, false, 2 * ADDRESSES);
   check_full_map(125, 1, true, ADDRESSES);
   check_full_map(125, 16, false, 2 * ((ADDRESSES + 124) / 125));
+  check_write_noise_on_several_threads();
+  check_full_write(1, 1, 1, ADDRESSES);
+  check_full_write(123, 1, 2, ADDRESSES / 2);
+  check_full_write(123, 1, 1, (ADDRESSES + 122) / 123);
+  check_full_write(123, 2, 2, (ADDRESSES + 121) / 122);
   return EXIT_SUCCESS;
 }
