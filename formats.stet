@@ -230,6 +230,10 @@ fn Scale.apply(self, raw: F64) -> F64 {
 // Returns the registers that come nearest to this measurement, or none if it's beyond what they can
 // hold. They may be a missing-value code.
 pub fn Format.encode(self, number: F64) -> List<u16>? {
+  claim (result is not none) == @can_hold(number)
+  claim if result is some(words) { @stores(words, number) }
+  claim if result is some(words) { @says_absent(words) == @rounds_to_code(number) }
+
   match self {
     :integer(integer) => integer.encode(number)
     :float(float) => float.encode(number)
@@ -298,6 +302,71 @@ pub spec fn Format.says(self, words: [u16], value: Value) -> Bool {
     :flag(flag) => value is :flag(is_set) and is_set == (words[0] / (1 << flag.bit) % 2 == 1)
     :text(characters) => spells(words, characters.byte_order, value)
   }
+}
+
+// Whether the registers can hold the number, once it's unscaled and rounded.
+pub spec fn Format.can_hold(self, number: F64) -> Bool {
+  match self {
+    :integer(integer) => nearest_whole(number, integer.scale) is some(raw)
+      and match integer.encoding {
+        :uint16 => 0 <= raw <= 0xffff
+        :int16 => -0x8000 <= raw <= 0x7fff
+        :uint32 => 0 <= raw <= 0xffff_ffff
+        :int32 => -0x8000_0000 <= raw <= 0x7fff_ffff
+      }
+    :float(float) => nearest_single(number, float.scale).is_finite()
+    :flag(_) | :text(_) => false
+  }
+}
+
+// Whether these registers hold the number, unscaled and rounded.
+pub spec fn Format.stores(self, words: [u16], number: F64) -> Bool {
+  if words.size != @registers() { return false }
+  match self {
+    :integer(integer) => {
+      nearest_whole(number, integer.scale) is some(raw) and raw == whole_number(integer, words)
+    }
+    :float(float) => {
+      long_word(words[0], words[1], float.word_order) == nearest_single(number, float.scale).bits()
+    }
+    :flag(_) | :text(_) => false
+  }
+}
+
+pub spec fn Format.rounds_to_code(self, number: F64) -> Bool {
+  match self {
+    :integer(integer) => nearest_whole(number, integer.scale) is some(raw)
+      and any code in integer.missing {
+        if integer.encoding is :uint16 | :int16 {
+          code.floor_mod(0x1_0000) == raw.floor_mod(0x1_0000)
+        } else {
+          code.floor_mod(0x1_0000_0000) == raw.floor_mod(0x1_0000_0000)
+        }
+      }
+    :float(float) => any code in float.missing {
+      code.bits() == nearest_single(number, float.scale).bits()
+    }
+    :flag(_) | :text(_) => false
+  }
+}
+
+// Whether it's an integer whose value would be outside these limits, once the number is rounded.
+pub spec fn Format.rounds_outside(self, number: F64, lowest: F64, highest: F64) -> Bool {
+  self is :integer(Integer { scale, .. })
+    and nearest_whole(number, scale) is some(raw)
+    and not lowest
+      <= (F64(raw) * F64(scale.multiplier) + F64(scale.offset)) / F64(scale.divisor)
+      <= highest
+}
+
+spec fn nearest_whole(number: F64, scale: Scale) -> Int? {
+  unscaled(number, scale).round().to_int()
+}
+
+spec fn nearest_single(number: F64, scale: Scale) -> F32 { F32(unscaled(number, scale)) }
+
+spec fn unscaled(number: F64, scale: Scale) -> F64 {
+  (number * F64(scale.divisor) - F64(scale.offset)) / F64(scale.multiplier)
 }
 
 spec fn is_scaled(value: Value, raw: F64, scale: Scale) -> Bool {

@@ -123,6 +123,15 @@ fn RegisterMap.check_settings(self) fails BadMap {
   // For each register of a setting, that setting's index in `readings`.
   var owners = Map<Int, Size>()
   for at, reading in @readings {
+    invariant every address, owner in owners { owner < at and @readings[owner].is_set_at(address) }
+    invariant every i in 0..at {
+      if @readings[i].writable is not none {
+        @readings[i].is_setting()
+          and owners.has(@readings[i].address)
+          and owners.has(@readings[i].address + @readings[i].format.registers() - 1)
+      }
+    }
+
     range = reading.writable else continue
     if reading.bank is :input or reading.format is :flag(_) | :text(_) {
       fail :cannot_be_writable(reading.name)
@@ -135,13 +144,15 @@ fn RegisterMap.check_settings(self) fails BadMap {
     }
 
     if not 1 <= @max_write_registers <= rtu.max_write_registers { fail :bad_write_limit }
-    for address in reading.address..reading.end() {
-      if owners.get(address) is some(owner) {
-        fail :shared_register(Overlap { first: @readings[owner].name, second: reading.name })
-      }
 
-      owners[address] = at
+    // A number has one register or two, so these are all of them.
+    (first, last) = (reading.address, reading.end() - 1)
+    if (owners.get(first) else owners.get(last)) is some(owner) {
+      fail :shared_register(Overlap { first: @readings[owner].name, second: reading.name })
     }
+
+    owners[first] = at
+    owners[last] = at
   }
 }
 
@@ -221,6 +232,10 @@ spec fn Reading.is_holding_number(self) -> Bool {
 
 spec fn ValueRange.is_sound(self) -> Bool {
   @lowest.is_finite() and @highest.is_finite() and @lowest <= @highest
+}
+
+spec fn Reading.is_set_at(self, address: Int) -> Bool {
+  @writable is not none and @address <= address < @address + @format.registers()
 }
 
 spec fn are_overlapping_settings(a: Reading, b: Reading) -> Bool {

@@ -19,13 +19,26 @@ pub type Fault =
 // A number that a setting has accepted.
 pub type Accepted {
   pub readonly setting: Reading,
+  pub readonly number: F64,
   pub readonly words: List<u16>,
   // What a poll will return, which rounding may have moved from the number.
   pub readonly value: F64,
 }
+  claim @setting.is_sound() and @words.size == @setting.format.registers()
+  claim is_in_range(@setting, @number)
+  claim @setting.format.stores(@words, @number)
+  claim not @setting.format.says_absent(@words)
+    and @setting.format.says(@words, :measurement(@value))
+  claim if @setting.format is :integer(_) { is_in_range(@setting, @value) }
 
 pub fn accept(setting: Reading, number: F64) -> Accepted fails Fault {
   proved require setting.is_sound()
+  claim succeeds == can_take(setting, number)
+  claim if succeeds {
+    identical(result.setting, setting) and identical(result.number, number)
+  }
+
+  claim if fails fault { refuses(setting, number, fault) }
 
   range = setting.writable else fail :not_writable
   if not range.has(number) { fail :out_of_range }
@@ -36,5 +49,30 @@ pub fn accept(setting: Reading, number: F64) -> Accepted fails Fault {
 
   // A float is let off, or an end of its range such as 25.1, which no float is, couldn't be set.
   if setting.format is :integer(_) and not range.has(value) { fail :out_of_range }
-  Accepted { setting, words, value }
+  Accepted { setting, number, words, value }
+}
+
+pub spec fn is_in_range(setting: Reading, number: F64) -> Bool {
+  setting.writable is some(range) and range.lowest <= number and number <= range.highest
+}
+
+pub spec fn can_take(setting: Reading, number: F64) -> Bool {
+  setting.writable is some(range)
+    and is_in_range(setting, number)
+    and setting.format.can_hold(number)
+    and not setting.format.rounds_to_code(number)
+    and not setting.format.rounds_outside(number, range.lowest, range.highest)
+}
+
+// Whether this is really a reason for the setting to refuse the number.
+pub spec fn refuses(setting: Reading, number: F64, fault: Fault) -> Bool {
+  match fault {
+    :not_writable => setting.writable is none
+    :out_of_range => setting.writable is some(range)
+      and (not is_in_range(setting, number)
+        or setting.format.rounds_outside(number, range.lowest, range.highest))
+    :does_not_fit => not setting.format.can_hold(number)
+    :missing_code => setting.format.rounds_to_code(number)
+    :unknown_name | :given_twice | :too_wide | :forbidden => false
+  }
 }
