@@ -118,6 +118,8 @@ pub fn Query.read_reply(self, reply: [u8]) -> Answer fails BadReply {
 }
 
 pub fn Write.frame(self) -> List<u8> {
+  claim is_write_frame(self, result)
+
   var frame: List<u8> = [u8(@unit), @function()]
   frame.put_be16(u16(@start))
   frame.put_be16(@word_or_count())
@@ -126,11 +128,21 @@ pub fn Write.frame(self) -> List<u8> {
     for word in @words { frame.put_be16(word) }
   }
 
+  spec body = frame
   frame.put_le16(checksum(frame))
+  proof crc_ignores_the_rest(body, frame, body.size)
   frame
 }
 
 pub fn Write.read_reply(self, reply: [u8]) -> WriteReply fails BadReply {
+  claim succeeds == (is_confirmation(self, reply) or is_write_refusal(self, reply))
+  claim if succeeds and result is :confirmed { is_confirmation(self, reply) }
+  claim if succeeds and result is :refused(code) {
+    is_write_refusal(self, reply) and code == reply[2]
+  }
+
+  claim if fails problem { problem == first_problem(self, reply) }
+
   if check_envelope(reply, @unit, @function()) is some(code) { return :refused(code) }
   if reply.size != confirmation_size { fail :wrong_size }
   if reply.load_be16(2) != @start or reply.load_be16(4) != @word_or_count() {
@@ -201,6 +213,52 @@ pub spec fn is_refusal(query: Query, reply: [u8]) -> Bool {
 // Whether the reply has the query's function, as data or as a refusal.
 pub spec fn has_function(query: Query, reply: [u8]) -> Bool {
   reply.size >= 2 and reply[1] % 0x80 == (if query.bank is :holding { 0x03 } else { 0x04 })
+}
+
+// Whether a device would take these bytes for this write.
+pub spec fn is_write_frame(write: Write, frame: [u8]) -> Bool {
+  count = write.words.size
+  first_word = if count == 1 { 4 } else { 7 }
+  frame.size == first_word + 2 * count + 2
+    and is_intact(frame)
+    and frame[0] == write.unit
+    and frame[1] == write_function(write)
+    and frame[2] * 256 + frame[3] == write.start
+    and (count == 1 or (frame[4] * 256 + frame[5] == count and frame[6] == 2 * count))
+    and every i in 0..count {
+      frame[first_word + 2 * i] * 256 + frame[first_word + 2 * i + 1] == write.words[i]
+    }
+}
+
+pub spec fn is_confirmation(write: Write, reply: [u8]) -> Bool {
+  reply.size == 8
+    and is_intact(reply)
+    and reply[0] == write.unit
+    and reply[1] == write_function(write)
+    and reply[2] * 256 + reply[3] == write.start
+    and reply[4] * 256 + reply[5]
+      == if write.words.size == 1 { Int(write.words[0]) } else { write.words.size }
+}
+
+pub spec fn is_write_refusal(write: Write, reply: [u8]) -> Bool {
+  reply.size == 5
+    and is_intact(reply)
+    and reply[0] == write.unit
+    and reply[1] == write_function(write) + 0x80
+}
+
+// The first thing that's wrong with a reply that neither confirms nor refuses the write.
+pub spec fn first_problem(write: Write, reply: [u8]) -> BadReply {
+  if reply.size < 5 { return :too_short }
+  if not is_intact(reply) { return :bad_checksum }
+  if reply[0] != write.unit { return :wrong_unit }
+  if reply[1] % 0x80 != write_function(write) { return :wrong_function }
+  if reply.size != (if reply[1] >= 0x80 { 5 } else { 8 }) { return :wrong_size }
+  :wrong_confirmation
+}
+
+spec fn write_function(write: Write) -> Int {
+  if write.words.size == 1 { 0x06 } else { 0x10 }
 }
 
 pub spec fn differs_only_at(a: [u8], b: [u8], at: Int) -> Bool {

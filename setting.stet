@@ -31,6 +31,15 @@ pub type Accepted {
     and @setting.format.says(@words, :measurement(@value))
   claim if @setting.format is :integer(_) { is_in_range(@setting, @value) }
 
+pub fn Accepted.start(self) -> Int { @setting.address }
+
+// The address after its last register.
+pub fn Accepted.end(self) -> Int {
+  claim result == @start() + @setting.format.registers()
+
+  @setting.end()
+}
+
 pub fn accept(setting: Reading, number: F64) -> Accepted fails Fault {
   proved require setting.is_sound()
   claim succeeds == can_take(setting, number)
