@@ -9,8 +9,8 @@ part writes, proofs/plans
 
 import ./register_map { AddressRange, BadMap, Reading, RegisterMap }
 import ./request { Request, holds }
-import ./rtu { Bank, Query, Unit }
-import ./setting { Accepted, Fault, accept }
+import ./rtu { Bank, Query }
+import ./setting { Accepted, Fault, accept, can_take, refuses }
 import ./write_request { WriteRequest }
 
 // Each case but the first has the name of a wanted reading.

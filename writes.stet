@@ -35,60 +35,192 @@ export fn write_error_text(problem: WriteError) -> Text { "{problem}" }
 // Returns the requests that make these changes, in order of address. If any change can't be made,
 // there are no requests at all. The device confirms or refuses each request by itself.
 export fn plan_writes(map: RegisterMap, changes: [Change]) -> List<WriteRequest> fails WriteError {
+  claim terminates
+  claim succeeds
+    == (map.is_sound() and repeats_no_change(changes) and every change in changes {
+      any reading in map.readings {
+        reading.name == change.name and can_take(reading, change.number) and can_write(map, reading)
+      }
+    })
+
+  // A failure blames something that's really at fault.
+  claim (fails :bad_map(_)) == not map.is_sound()
+  claim if fails :bad_map(problem) { map.has_mistake(problem) }
+  claim if fails :bad_change(bad) { is_at_fault(map, changes, bad) }
+
+  // No write exceeds the device's limit or touches a forbidden address.
+  claim if succeeds {
+    every request in result {
+      request.write.unit == map.unit
+        and request.write.words.size <= map.max_write_registers
+        and avoids(map, :holding, request.write.start, request.write.words.size)
+    }
+  }
+
+  // The requests make the changes that were asked for, and no others.
+  claim if succeeds {
+    every change in changes {
+      any request in result {
+        any each in request.accepted { makes(each, change) }
+      }
+    }
+  }
+
+  claim if succeeds {
+    every request in result {
+      every each in request.accepted { was_asked_for(map, changes, each) }
+    }
+  }
+
+  // No register is written twice, and a request ends only at a gap or where it's full.
+  claim if succeeds {
+    are_ascending(result) and are_full(result, map.max_write_registers)
+  }
+
   map.check() catch problem { fail :bad_map(problem) }
-  accepted = accept_all(map.readings, changes).sorted_by(each => each.setting.address)
+  accepted = accept_all(map, changes).sorted_by(each => each.start())
   check_reach(map, accepted)
-  group(map.unit, map.max_write_registers, accepted)
+  group(map, accepted)
 }
 
-fn accept_all(readings: [Reading], changes: [Change]) -> List<Accepted> fails WriteError {
+fn accept_all(map: RegisterMap, changes: [Change]) -> List<Accepted> fails WriteError {
+  proved require map.is_sound()
+  claim succeeds
+    == (repeats_no_change(changes) and every change in changes {
+      any reading in map.readings {
+        reading.name == change.name and can_take(reading, change.number)
+      }
+    })
+
+  claim if fails { fails :bad_change(bad) and is_at_fault(map, changes, bad) }
+  claim if succeeds {
+    result.size == changes.size and every i, each in result {
+      makes(each, changes[i]) and lists(map.readings, each.setting)
+    }
+  }
+
   var positions = Map<Text, Size>()
-  for at, reading in readings { positions[reading.name] = at }
+  for at, reading in map.readings {
+    invariant every name, position in positions {
+      position < at and map.readings[position].name == name
+    }
+
+    invariant every i in 0..at { positions.has(map.readings[i].name) }
+
+    positions[reading.name] = at
+  }
 
   var accepted = List<Accepted>(), given = Set<Text>()
-  for change in changes {
+  for done, change in changes {
+    invariant every name in given {
+      any i in 0..done { changes[i].name == name }
+    }
+
+    invariant every i in 0..done { given.has(changes[i].name) }
+
     at = positions.get(change.name) else fail blame(change.name, :unknown_name)
     if given.has(change.name) { fail blame(change.name, :given_twice) }
     given.add(change.name)
 
-    next = accept(readings[at], change.number) catch fault { fail blame(change.name, fault) }
+    next = accept(map.readings[at], change.number) catch fault { fail blame(change.name, fault) }
     accepted.push(next)
   }
 
   accepted
 }
 
-// Checks that each setting could be written by itself. They're in order of address.
+// Checks that each setting could be written by itself.
 fn check_reach(map: RegisterMap, accepted: [Accepted]) fails WriteError {
+  proved require every i in 1..accepted.size { accepted[i - 1].start() <= accepted[i].start() }
+  claim succeeds == every each in accepted { can_write(map, each.setting) }
+  claim if fails {
+    fails :bad_change(bad) and any each in accepted {
+      each.setting.name == bad.name and is_out_of_reach(map, each.setting, bad.fault)
+    }
+  }
+
   ranges = map.forbidden.filter(range => range.bank is :holding).sorted_by(range => range.first)
 
   var next_range = 0
-  for each in accepted {
-    setting = each.setting
-    if setting.format.registers() > map.max_write_registers { fail blame(setting.name, :too_wide) }
+  for at, each in accepted {
+    invariant every i in 0..next_range {
+      at == accepted.size or ranges[i].last < accepted[at].start()
+    }
+
+    if each.words.size > map.max_write_registers { fail blame(each.setting.name, :too_wide) }
 
     // As in `plan_bank`, only the first range that hasn't ended need be looked at.
-    while next_range < ranges.size and ranges[next_range].last < setting.address { next_range += 1 }
-    if ranges.get(next_range) is some(range) and range.first < setting.end() {
-      fail blame(setting.name, :forbidden)
+    while next_range < ranges.size and ranges[next_range].last < each.start() {
+      invariant 0 <= next_range <= ranges.size
+        and every i in 0..next_range { ranges[i].last < each.start() }
+
+      next_range += 1
+    }
+
+    if ranges.get(next_range) is some(range) and range.first < each.end() {
+      fail blame(each.setting.name, :forbidden)
     }
   }
 }
 
 // Each request starts at the lowest setting that's left, and takes those after it until there's a
 // gap or one doesn't fit. Unlike a read, it can't pass over a register that wasn't asked for.
-fn group(unit: Unit, limit: Int, accepted: [Accepted]) -> List<WriteRequest> {
+fn group(map: RegisterMap, accepted: [Accepted]) -> List<WriteRequest> {
+  proved require map.is_sound() and (accepted.is_empty() or map.max_write_registers <= 123)
+  proved require every each in accepted { can_write(map, each.setting) }
+  proved require every j in 0..accepted.size {
+    every i in 0..j { accepted[i].end() <= accepted[j].start() }
+  }
+
+  claim every request in result {
+    request.write.unit == map.unit
+      and request.write.words.size <= map.max_write_registers
+      and avoids(map, :holding, request.write.start, request.write.words.size)
+  }
+
+  claim every each in accepted {
+    any request in result { includes(request.accepted, each) }
+  }
+
+  claim every request in result {
+    every each in request.accepted { includes(accepted, each) }
+  }
+
+  claim are_ascending(result) and are_full(result, map.max_write_registers)
+
   var requests = List<WriteRequest>(), done = 0
   while done < accepted.size {
-    start = accepted[done].setting.address
-    var after = done + 1
-    while after < accepted.size
-        and accepted[after].setting.address == accepted[after - 1].setting.end()
-        and accepted[after].setting.end() - start <= limit {
+    invariant every i in 0..done {
+      any request in requests { includes(request.accepted, accepted[i]) }
+    }
+
+    invariant every request in requests {
+      every each in request.accepted { includes(accepted, each) }
+    }
+
+    invariant every request in requests {
+      done == accepted.size
+        or request.write.start + request.write.words.size <= accepted[done].start()
+    }
+
+    invariant done == accepted.size
+      or requests.is_empty()
+      or not can_add(requests[requests.size - 1], accepted[done], map.max_write_registers)
+
+    start = accepted[done].start()
+    var end = accepted[done].end(), after = done + 1
+    while accepted.get(after) is some(next)
+        and next.start() == end
+        and next.end() - start <= map.max_write_registers {
+      invariant done < after <= accepted.size and end == accepted[after - 1].end()
+      invariant end - start <= map.max_write_registers and avoids(map, :holding, start, end - start)
+      invariant every i in done + 1..after { accepted[i].start() == accepted[i - 1].end() }
+
+      end = next.end()
       after += 1
     }
 
-    requests.push(WriteRequest(unit, accepted[done..after]))
+    requests.push(WriteRequest(map.unit, accepted[done..after]))
     done = after
   }
 
@@ -96,3 +228,68 @@ fn group(unit: Unit, limit: Int, accepted: [Accepted]) -> List<WriteRequest> {
 }
 
 fn blame(name: Str, fault: Fault) -> WriteError { :bad_change(BadChange { name, fault }) }
+
+spec fn repeats_no_change(changes: [Change]) -> Bool {
+  every j in 0..changes.size {
+    every i in 0..j { changes[i].name != changes[j].name }
+  }
+}
+
+spec fn can_write(map: RegisterMap, setting: Reading) -> Bool {
+  setting.format.registers() <= map.max_write_registers
+    and avoids(map, :holding, setting.address, setting.format.registers())
+}
+
+spec fn is_at_fault(map: RegisterMap, changes: [Change], bad: BadChange) -> Bool {
+  any j, change in changes {
+    change.name == bad.name and match bad.fault {
+      :unknown_name => every reading in map.readings { reading.name != bad.name }
+      :given_twice => any i in 0..j { changes[i].name == bad.name }
+      else => any reading in map.readings {
+        reading.name == bad.name
+          and (refuses(reading, change.number, bad.fault)
+            or is_out_of_reach(map, reading, bad.fault))
+      }
+    }
+  }
+}
+
+spec fn is_out_of_reach(map: RegisterMap, setting: Reading, fault: Fault) -> Bool {
+  match fault {
+    :too_wide => setting.format.registers() > map.max_write_registers
+    :forbidden => not avoids(map, :holding, setting.address, setting.format.registers())
+    else => false
+  }
+}
+
+spec fn makes(each: Accepted, change: Change) -> Bool {
+  each.setting.name == change.name and identical(each.number, change.number)
+}
+
+spec fn was_asked_for(map: RegisterMap, changes: [Change], each: Accepted) -> Bool {
+  lists(map.readings, each.setting) and any change in changes { makes(each, change) }
+}
+
+spec fn includes(accepted: [Accepted], each: Accepted) -> Bool {
+  any other in accepted { identical(other, each) }
+}
+
+spec fn are_ascending(requests: [WriteRequest]) -> Bool {
+  every j in 0..requests.size {
+    every i in 0..j {
+      requests[i].write.start + requests[i].write.words.size <= requests[j].write.start
+    }
+  }
+}
+
+// Whether no request could have taken the first setting of the next.
+spec fn are_full(requests: [WriteRequest], limit: Int) -> Bool {
+  every i in 1..requests.size {
+    requests[i].accepted.first() is some(next) and not can_add(requests[i - 1], next, limit)
+  }
+}
+
+spec fn can_add(request: WriteRequest, next: Accepted, limit: Int) -> Bool {
+  request.write.start + request.write.words.size == next.start()
+    and request.write.words.size + next.words.size <= limit
+}
