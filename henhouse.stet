@@ -8,10 +8,10 @@ must not panic
 part writes, proofs/plans
 
 import ./register_map { AddressRange, BadMap, Reading, RegisterMap }
-import ./request { Request, holds }
-import ./rtu { Bank, Query }
+import ./request { Request, holds, registers_of }
+import ./rtu { Bank, Query, Write }
 import ./setting { Accepted, Fault, accept, can_take, refuses }
-import ./write_request { WriteRequest }
+import ./write_request { WriteRequest, is_run }
 
 // Each case but the first has the name of a wanted reading.
 pub type PlanError =

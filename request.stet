@@ -128,7 +128,7 @@ fn sample(reading: Reading, query: Query, words: [u16]) -> Sample {
 }
 
 // The reading's registers, straight from the bytes of the reply.
-spec fn registers_of(reading: Reading, query: Query, reply: [u8]) -> [u16] {
+pub spec fn registers_of(reading: Reading, query: Query, reply: [u8]) -> [u16] {
   first_byte = 3 + 2 * (reading.address - query.start)
   range_list(0, reading.format.registers()).map(i => reply.be16(first_byte + 2 * i) else 0)
 }

@@ -83,6 +83,54 @@ export fn plan_writes(map: RegisterMap, changes: [Change]) -> List<WriteRequest>
   group(map, accepted)
 }
 
+// A number that a house's map rules out never reaches the house.
+pub proof fn no_number_is_out_of_range(map: RegisterMap, changes: [Change]) {
+  claim if plan_writes(map, changes) succeeds {
+    every change in changes {
+      every reading in map.readings {
+        if reading.name == change.name {
+          change.number.is_finite()
+            and reading.writable is some(range)
+            and range.lowest <= change.number <= range.highest
+        }
+      }
+    }
+  }
+}
+
+// Every register that's written belongs to a setting that the caller named.
+pub proof fn nothing_else_changes(map: RegisterMap, changes: [Change], at: Int, address: Int) {
+  claim if plan_writes(map, changes) returns requests
+      and requests.get(at) is some(request)
+      and request.write.start <= address < request.write.start + request.write.words.size {
+    any reading in map.readings {
+      reading.is_setting()
+        and reading.address <= address < reading.address + reading.format.registers()
+        and any change in changes { change.name == reading.name }
+    }
+  }
+
+  if plan_writes(map, changes) returns requests
+      and requests.get(at) is some(request)
+      and request.write.start <= address < request.write.start + request.write.words.size {
+    run_has_no_gap(request.accepted, address, request.accepted.size)
+  }
+}
+
+// If a poll's reply has the registers that a write sent, then a setting that's in both is a
+// measurement, and the very one that the caller was told.
+pub proof fn polls_as_told(request: WriteRequest, i: Size, poll: Request, j: Size, reply: [u8]) {
+  require i < request.accepted.size, j < poll.readings.size
+  require identical(poll.readings[j], request.accepted[i].setting)
+  require rtu.is_answer(poll.query, reply), reflects(reply, poll.query, request.write)
+  claim poll.decode(reply) is :samples(samples)
+    and samples[j].name == request.settings()[i].name
+    and samples[j].value is :measurement(polled)
+    and identical(polled, request.settings()[i].value)
+
+  prove registers_of(poll.readings[j], poll.query, reply) == request.accepted[i].words
+}
+
 fn accept_all(map: RegisterMap, changes: [Change]) -> List<Accepted> fails WriteError {
   proved require map.is_sound()
   claim succeeds
@@ -292,4 +340,12 @@ spec fn are_full(requests: [WriteRequest], limit: Int) -> Bool {
 spec fn can_add(request: WriteRequest, next: Accepted, limit: Int) -> Bool {
   request.write.start + request.write.words.size == next.start()
     and request.write.words.size + next.words.size <= limit
+}
+
+// Whether a reply has the write's words, at each address that they share.
+spec fn reflects(reply: [u8], query: Query, write: Write) -> Bool {
+  every i, word in write.words {
+    at = write.start + i - query.start
+    if 0 <= at < query.count { reply.be16(3 + 2 * at) == word }
+  }
 }

@@ -37,3 +37,12 @@ spec fn first_holder(rival: [Query], request: Request) -> Int {
   reading = request.readings.first() else return -1
   rival.find_where(query => holds(query, reading)) else -1
 }
+
+// Each address that the first `size` settings of a run span belongs to one of them.
+proof fn run_has_no_gap(run: [Accepted], address: Int, size: Int) {
+  require is_run(run), 1 <= size <= run.size, run[0].start() <= address < run[size - 1].end()
+  decreases size
+  claim any each in run { each.start() <= address < each.end() }
+
+  if address < run[size - 1].start() { run_has_no_gap(run, address, size - 1) }
+}
