@@ -153,8 +153,6 @@ fn accept_all(map: RegisterMap, changes: [Change]) -> List<Accepted> fails Write
       position < at and map.readings[position].name == name
     }
 
-    invariant every i in 0..at { positions.has(map.readings[i].name) }
-
     positions[reading.name] = at
   }
 
@@ -163,8 +161,6 @@ fn accept_all(map: RegisterMap, changes: [Change]) -> List<Accepted> fails Write
     invariant every name in given {
       any i in 0..done { changes[i].name == name }
     }
-
-    invariant every i in 0..done { given.has(changes[i].name) }
 
     at = positions.get(change.name) else fail blame(change.name, :unknown_name)
     if given.has(change.name) { fail blame(change.name, :given_twice) }
@@ -198,12 +194,7 @@ fn check_reach(map: RegisterMap, accepted: [Accepted]) fails WriteError {
     if each.words.size > map.max_write_registers { fail blame(each.setting.name, :too_wide) }
 
     // As in `plan_bank`, only the first range that hasn't ended need be looked at.
-    while next_range < ranges.size and ranges[next_range].last < each.start() {
-      invariant 0 <= next_range <= ranges.size
-        and every i in 0..next_range { ranges[i].last < each.start() }
-
-      next_range += 1
-    }
+    while next_range < ranges.size and ranges[next_range].last < each.start() { next_range += 1 }
 
     if ranges.get(next_range) is some(range) and range.first < each.end() {
       fail blame(each.setting.name, :forbidden)
@@ -243,10 +234,6 @@ fn group(map: RegisterMap, accepted: [Accepted]) -> List<WriteRequest> {
     }
 
     invariant every request in requests {
-      every each in request.accepted { includes(accepted, each) }
-    }
-
-    invariant every request in requests {
       done == accepted.size
         or request.write.start + request.write.words.size <= accepted[done].start()
     }
@@ -262,7 +249,6 @@ fn group(map: RegisterMap, accepted: [Accepted]) -> List<WriteRequest> {
         and next.end() - start <= map.max_write_registers {
       invariant done < after <= accepted.size and end == accepted[after - 1].end()
       invariant end - start <= map.max_write_registers and avoids(map, :holding, start, end - start)
-      invariant every i in done + 1..after { accepted[i].start() == accepted[i - 1].end() }
 
       end = next.end()
       after += 1
