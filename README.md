@@ -1,5 +1,5 @@
 # Henhouse Register Messages
-A library for C that turns named readings into the fewest Modbus RTU requests, and decodes the replies into scaled values, flags and text, or the device's refusal. Your program keeps the serial port and the schedule.
+A library for C that turns named readings into the fewest Modbus RTU requests, and decodes the replies into scaled values, flags and text, or the device's refusal. It also changes settings by name, from the same map. Your program keeps the serial port and the schedule.
 
 ## Build it, and try it
 ```sh
@@ -17,7 +17,7 @@ request 11 04 00 0c 00 02 b3 58
 ```
 hosts/c/poll.c polls a pretend controller, and is the place to start from. dist/c/henhouse.h documents each type and function.
 
-## Calling it
+## Polling
 1. Describe the device in a `henhouse_RegisterMap`: its unit, the most registers that it sends at once, its forbidden ranges and its readings. Addresses are as they're sent, from 0.
 2. Call `henhouse_plan` once, with the names that you want. You get a list of requests, or a failure that `henhouse_plan_error_text` puts into words. The map isn't needed after that.
 3. At each poll, send each request's `henhouse_Request_frame`, and read until the line is quiet. A good reply has `henhouse_Request_reply_size` bytes, or `henhouse_refusal_size` if it's a refusal.
@@ -35,17 +35,71 @@ hosts/c/poll.c polls a pretend controller, and is the place to start from. dist/
 
 **If your adapter echoes what you send, drop those eight bytes.** A whole echo is rejected. But for a few requests of one register, the first `reply_size` bytes of the echo are a valid reply, and would give a false value.
 
+## Changing settings
+A setting is an integer or a float in the holding registers that has a `writable` range, in the units that a poll returns. A map that has one also needs `max_write_registers`. This uses the shorthand in hosts/c/literals.h, and your own `send_and_receive`:
+```c
+henhouse_Reading target = {
+    TEXT("target"), henhouse_Bank_holding, 10, .writable = BETWEEN(15, 32),
+    .format = INTEGER(.encoding = henhouse_Encoding_int16, .scale = DIVIDED_BY(10))};
+henhouse_RegisterMap map = {
+    .unit = 17, .max_registers = 32, .max_write_registers = 3, .readings = {&target, 1, 0}};
+
+henhouse_Change change = {TEXT("target"), 21.5};
+henhouse_WriteRequestListOrWriteError plan =
+    henhouse_plan_writes(&map, (henhouse_ChangeSlice){&change, 1});
+if (plan.kind == henhouse_WriteRequestListOrWriteError_failed) {
+  henhouse_Text message = henhouse_write_error_text(&plan.failed);
+  fprintf(stderr, "%.*s\n", SHOW(message));
+  henhouse_drop_Text(&message);
+  henhouse_drop_WriteError(&plan.failed);
+  return;
+}
+
+for (size_t i = 0; i < plan.ok.size; i++) {
+  uint8_t bytes[256];
+  henhouse_U8List frame = henhouse_WriteRequest_frame(&plan.ok.data[i]);  // 11 06 00 0a 00 d7 eb 06
+  size_t size = send_and_receive(frame.data, frame.size, bytes);
+  henhouse_drop_U8List(&frame);
+
+  henhouse_WriteReplyOrBadReply reply =
+      henhouse_WriteRequest_check_reply(&plan.ok.data[i], (henhouse_Bytes){bytes, size});
+  if (reply.kind == henhouse_WriteReplyOrBadReply_failed) puts("unknown, so poll it");
+  else if (reply.ok.kind == henhouse_WriteReply_refused) printf("refused: %d\n", reply.ok.refused);
+  else puts("confirmed");
+}
+henhouse_drop_WriteRequestList(&plan.ok);
+```
+A confirmation has `henhouse_WriteRequest_reply_size` bytes. `henhouse_WriteRequest_settings` gives each of a request's settings with the value that it will really hold, after rounding. NOTES.md has the rules for rounding, and the reasons why a change can fail. hosts/c/set.c is a whole caller:
+```sh
+cc -O2 -iquote dist/c hosts/c/set.c dist/c/henhouse_rt.c dist/c/libhenhouse.a -pthread -o dist/set
+dist/set ration 1234.56 night_offset -1.25 target 21.25
+```
+```text
+request 11 10 00 0a 00 02 04 00 d5 ff f3 37 5d
+  target: 21.3
+  night_offset: -1.3
+request 11 10 00 0c 00 02 04 e2 40 00 01 51 56
+  ration: 1234.56
+```
+
+**Requests succeed or fail one by one.** If the device confirms one and refuses the next, the first stays written. After a bad reply, or none, the write may or may not have been made, so poll the setting.
+
+**An adapter's echo of function 6 is the same bytes as its confirmation.** That's the write of one register, and its echo would confirm it with no device on the line. So drop the echo, which is as long as the frame. Do that for longer writes too, since for a few the first eight bytes are a valid confirmation. Discard late bytes as well: a confirmation of function 16 has no values in it, and fits any write of the same registers.
+
+## For any call
+A map that leaves out `writable` and `max_write_registers` has no settings. `-Wextra` warns of that if it gives all its other fields by position, so name them, as the callers here do.
+
 Names have to be UTF-8, and each enum has to be one of its constants. That's checked on every call, and a call that breaks it, or runs out of memory, aborts the process unless it's inside `henhouse_TRY`, as in poll.c.
 
 ## What's proved
-**Of a plan:**
+**Of a plan to poll:**
 - No request exceeds the device's limit or touches a forbidden address. Its bytes have the unit, function, address and count that were planned, and their checksum.
 - Every wanted reading comes back exactly once, from one request that has all of its registers, and no other reading comes back.
 - Holding registers come before input registers, and lower addresses before higher ones. Readings at one address are in the map's order. `names` and the samples are in that order too.
 - No other set of allowed requests fetches those readings in fewer, and no request has spare registers at its ends.
 - Planning fails exactly if the map has a mistake, a name is unknown, or a wanted reading is too wide or at a forbidden address. The name or range that a failure blames really has that problem.
 
-**Of a reply:**
+**Of a reply to a poll:**
 - It's accepted exactly if its size, unit, function, byte count and checksum fit the request. A refusal gives its code, and is never taken for data.
 - A reply that isn't accepted fails for the first thing that's wrong with it: under five bytes, its checksum, its unit, its function or its size.
 - Accepted data has exactly `reply_size` bytes, which is never over 256, and a refusal has `refusal_size`.
@@ -53,12 +107,24 @@ Names have to be UTF-8, and each enum has to be one of its constants. That's che
 - A reading is `absent` exactly if its registers in the reply hold one of its missing-value codes, so such a code is never a measurement or a flag.
 - Otherwise it has the value in the table above: the right kind, sign, word order and scale, the right bit, or the right text. A measurement is never a NaN or an infinity.
 
-**Of both:** no map and no reply can make the library overflow, index out of range or panic, apart from the aborts above. `plan` and `decode` always finish.
+**Of a plan to write:**
+- Every register that's written belongs to a setting that you named. Each of those is written whole, in one request, and no register is written twice.
+- No number outside a setting's range is accepted, nor a NaN or an infinity. An integer's value is still in the range once it's rounded.
+- A setting's registers hold your number, unscaled and rounded as NOTES.md says, with the right sign and word order. If a poll's reply has those registers, the setting comes back as exactly the value that you were told, and never as `absent`.
+- No request exceeds the write limit or touches a forbidden address. Its bytes have the unit, function, address, count and registers that were planned, and their checksum.
+- Requests and their settings are in order of address. A request ends only at a gap, or where the next setting wouldn't fit.
+- Planning fails exactly if the map has a mistake, or a change has one of the faults in NOTES.md. What a failure blames really has that problem.
+
+**Of a reply to a write:**
+- It's a confirmation exactly if its size, checksum, unit, function, address, and count or value fit the request. A refusal gives its code, and is never taken for a confirmation.
+- Any other reply fails for the first thing that's wrong with it, in the same order as for a poll, and then as `wrong_confirmation`. If any one byte of a good reply is changed, it fails as `bad_checksum`.
+
+**Of them all:** no map, number or reply can make the library overflow, index out of range or panic, apart from the aborts above. `plan`, `plan_writes`, `decode` and `check_reply` always finish.
 
 ## Where the proofs stop
-- They take the map as given. A wrong address or an unlisted missing-value code gives a wrong value.
+- They take the map as given. A wrong address or an unlisted missing-value code gives a wrong value. They also take it that a device keeps what it confirms, and only a poll shows that it did.
 - Damage to two or more bytes can leave a 16-bit checksum sound, as about 1 in 65,536 random garblings do. Such a reply is accepted if the rest of it fits, and so are the late replies and cut echoes described above.
-- A scale is worked out in doubles, and the proof is of that formula. It doesn't bound the rounding. An integer reading can lose digits before the division if a number in the formula passes 2^53.
+- A scale is worked out in doubles, and the proof is of that formula. It doesn't bound the rounding. An integer reading can lose digits before the division if a number in the formula passes 2^53. The same goes for undoing a scale, so nothing proves how near a setting's value is to your number. A float's value can be outside its range: 25.1 is held as 25.100000381469727.
 - They end at the Stet functions, and assume the claims of Stet's standard library. Names and enums from C are checked at run time, as above.
 - They say nothing of time or memory.
 
@@ -66,6 +132,7 @@ Names have to be UTF-8, and each enum has to be one of its constants. That's che
 - That the frames and the CRC are those of the Modbus standard, against published frames and a plain version.
 - The words of every message, including the name of each exception code.
 - That a count of tenths is the same double as the decimal that a person would write.
-- The C interface and the callers. hosts/c/checks.c decodes noise on several threads, tries every length of the longest reply, and plans and polls every bit of every register in both banks. Those two million readings take about 10 seconds and 1 GB.
+- That a value polled from a 16-bit integer is written back as the same register.
+- The C interface and the callers. hosts/c/checks.c decodes noise on several threads, tries every length of the longest reply, and plans and polls every bit of every register in both banks. Those two million readings take about 10 seconds and 1 GB. It also writes every holding register, and polls them back.
 
 No real controller has been tried.
