@@ -83,7 +83,7 @@ export fn plan_writes(map: RegisterMap, changes: [Change]) -> List<WriteRequest>
   group(map, accepted)
 }
 
-// A number that a house's map rules out never reaches the house.
+// If the caller gives any number that its setting's range rules out, nothing is written.
 pub proof fn no_number_is_out_of_range(map: RegisterMap, changes: [Change]) {
   claim if plan_writes(map, changes) succeeds {
     every change in changes {
