@@ -1,7 +1,7 @@
 # Notes
 
 ## Open questions
-- **May a setting be written if it's too wide to poll?** We say yes, since only the write limit is among the reasons to refuse one. It takes a 32-bit setting on a device that sends one register at a time and takes two. A poll for it fails as too wide, so rule 7 can't be seen to hold there.
+- **May a flag be switched if that could leave one of its missing-value codes in its register?** We say no, because of rule 7. A mask write doesn't know the other bits, so turning on a flag whose code is 0xFFFF would make it poll as absent if the rest were all on. The cost is that such a flag can only be turned on together with another of its register that's turned off. If the device can never really reach the code that way, map the bit a second time, as a writable flag with no codes.
 
 ## Rules that must always hold
 1. No request reads or writes more registers than the device allows.
@@ -13,12 +13,15 @@
 7. A write changes only the registers of the settings that I named, and each then polls as the value that I was told, never as absent.
 8. No number outside a setting's range is accepted.
 9. No write splits a value, and only an undamaged reply that fits a write confirms it.
+10. Switching a flag leaves the other bits of its register as they were.
+11. Only an undamaged reply with the same address and masks confirms that a flag was switched.
 
 ## Other rules
 ### The map
-- A mistake anywhere in the map fails a plan to poll or to write, even if nothing is asked for. The mistakes are a number out of range, a backward forbidden range, a repeated name, a multiplier or divisor of 0, a missing-value code that the registers can't hold, a writable flag, text or input register, a setting's range that's backward or not finite, and two settings that share a register.
+- A mistake anywhere in the map fails a plan to poll or to write, even if nothing is asked for. The mistakes are a number out of range, a backward forbidden range, a repeated name, a multiplier or divisor of 0, a missing-value code that the registers can't hold, a writable text or input register, a setting's range that's backward or not finite, and two settings that share a register, unless they're flags with different bits.
 - The write limit is from 1 to 123. It's ignored in a map that has no settings.
 - A reading that isn't writable may share a setting's registers, and then changes with it.
+- A setting that's too wide to poll may still be written.
 - There are no coils, and no 64-bit or BCD numbers.
 
 ### Polling
@@ -34,10 +37,13 @@
 ### Writing
 - One bad change fails them all, and there are no requests. A change is bad if its name is unknown, not writable or given twice, if the setting is wider than one write or has a forbidden register, or if the number is outside the range, isn't finite, doesn't fit the registers or would be stored as a missing-value code. If several faults apply, any one may be reported. A number is never clamped or wrapped, and no changes give no requests.
 - The raw number is `(number * divisor - offset) / multiplier`, in doubles. An integer's is rounded to the nearest whole number, with halves away from zero, and the value that results has to be in the range too. A float's is rounded to the nearest 32-bit float, and only the number given is held against the range.
-- Requests, and the settings in each, are in order of address. Settings with no gap between them share a request: from the lowest address up, each takes as many whole settings as the write limit allows. One register is written by function 6, and more by function 16.
+- A flag takes 1 for on and 0 (or -0.0) for off, where its range allows. Any other number in its range fails as `does_not_fit`, and isn't rounded.
+- A flag fails as `missing_code` if one of its own codes has all the named bits of its register as they're asked for. The codes of a flag that isn't named don't count.
+- Requests, and the settings in each, are in order of address. Numbers with no gap between them share a request: from the lowest address up, each takes as many whole settings as the write limit allows. One register is written by function 6, and more by function 16.
+- The named flags of one register share a request of function 22, the mask write, and are listed from the lowest bit up. It holds no other setting, and counts as one register against the write limit.
 
 ### Replies
-- Keeping late replies and echoes off the line is the daemon's job. Rules 5 and 9 rest on that.
+- Keeping late replies and echoes off the line is the daemon's job. Rules 5, 9 and 11 rest on that.
 - A reply has to be exactly one frame, with no echo before it and no stray byte after it. If it has five bytes or more, its checksum is tested first, so one that's cut short usually fails as `bad_checksum`.
 - Any exception code is passed on as a refusal, including those that the standard doesn't name.
-- A bad reply to a write has the same reasons as one to a read, in the same order, and then one more: it confirms another address, count or value.
+- A bad reply to a write has the same reasons as one to a read, in the same order, and then one more: it confirms another address, count or value. A mask counts as a value.
