@@ -40,4 +40,6 @@ pub fn written(request: [u8]) -> List<(Int, u16)> {
   List.filled_by(count, i => (start + i, request.load_be16(7 + 2 * i)))
 }
 
-pub fn confirmation(request: [u8]) -> List<u8> { with_checksum(request[..6]) }
+pub fn confirmation(request: [u8]) -> List<u8> {
+  with_checksum(request[..if request[1] == 22 { 8 } else { 6 }])
+}

@@ -6,6 +6,8 @@
 //   write one     unit, 6, address (2), the register (2), checksum (2)
 //   write more    unit, 16, first address (2), count (2), byte count, the registers, checksum (2)
 //   confirmation  the write's first six bytes, checksum (2)
+//   mask write    unit, 22, address (2), AND mask (2), OR mask (2), checksum (2)
+//   confirmation  the same ten bytes
 //   refusal       unit, function + 0x80, exception code, checksum (2)
 
 must not panic
@@ -25,8 +27,6 @@ export const max_write_registers = 123
 // The size in bytes of a refusal, which is the shortest reply that there is.
 export const refusal_size = 5
 
-pub const confirmation_size = 8
-
 // Unit 0 is a broadcast, which no device answers, and those above 247 are reserved.
 pub type Unit = Int where 1 <= it <= 247
 pub type Address = Int where 0 <= it < address_count
@@ -44,9 +44,21 @@ pub data Query { unit: Unit, bank: Bank, start: Address, count: Count }
 
 pub type Answer = registers(List<u16>) | refused(u8)
 
-// A write of consecutive holding registers.
-pub data Write { unit: Unit, start: Address, words: List<u16> }
-  where 1 <= words.size <= max_write_registers and start + words.size <= address_count
+// A write of consecutive holding registers, or of some of the bits of one.
+pub data Write { unit: Unit, start: Address, payload: Payload }
+  where 1 <= payload.count() <= max_write_registers and start + payload.count() <= address_count
+
+pub type Payload = words(List<u16>) | masks(Masks)
+
+// The register keeps the bits that are 1 in the AND mask, and takes the others from the OR mask.
+pub data Masks { and_mask: u16, or_mask: u16 }
+
+// How many registers it writes.
+pub fn Payload.count(self) -> Size {
+  if self is :words(words) { words.size } else { 1 }
+}
+
+pub fn Write.count(self) -> Size { @payload.count() }
 
 pub type WriteReply =
   | confirmed
@@ -59,7 +71,8 @@ pub type BadReply =
   | wrong_unit
   | wrong_function
   | wrong_size
-  | wrong_confirmation  // It confirms another address, count or value. Only a write gets this.
+  // It confirms another address, count, value or mask. Only a write gets this.
+  | wrong_confirmation
 
 BadReply is Shown {
   fn text(self) -> Text {
@@ -122,16 +135,28 @@ pub fn Write.frame(self) -> List<u8> {
 
   var frame: List<u8> = [u8(@unit), @function()]
   frame.put_be16(u16(@start))
-  frame.put_be16(@word_or_count())
-  if @words.size > 1 {
-    frame.push(u8(2 * @words.size))
-    for word in @words { frame.put_be16(word) }
+  match @payload {
+    :words(words) => {
+      frame.put_be16(word_or_count(words))
+      if words.size > 1 {
+        frame.push(u8(2 * words.size))
+        for word in words { frame.put_be16(word) }
+      }
+    }
+    :masks(masks) => {
+      frame.put_be16(masks.and_mask)
+      frame.put_be16(masks.or_mask)
+    }
   }
 
   spec body = frame
   frame.put_le16(checksum(frame))
   proof crc_ignores_the_rest(body, frame, body.size)
   frame
+}
+
+pub fn Write.reply_size(self) -> Size {
+  if @payload is :masks(_) { 10 } else { 8 }
 }
 
 pub fn Write.read_reply(self, reply: [u8]) -> WriteReply fails BadReply {
@@ -144,21 +169,29 @@ pub fn Write.read_reply(self, reply: [u8]) -> WriteReply fails BadReply {
   claim if fails problem { problem == first_problem(self, reply) }
 
   if check_envelope(reply, @unit, @function()) is some(code) { return :refused(code) }
-  if reply.size != confirmation_size { fail :wrong_size }
-  if reply.load_be16(2) != @start or reply.load_be16(4) != @word_or_count() {
-    fail :wrong_confirmation
+  if reply.size != @reply_size() { fail :wrong_size }
+
+  fits_payload = match @payload {
+    :words(words) => reply.load_be16(4) == word_or_count(words)
+    :masks(masks) => reply.load_be16(4) == masks.and_mask and reply.load_be16(6) == masks.or_mask
   }
 
+  if reply.load_be16(2) != @start or not fits_payload { fail :wrong_confirmation }
   :confirmed
 }
 
 fn Write.function(self) -> u8 {
-  if @words.size == 1 { 6 } else { 16 }
+  match @payload {
+    :words(words) => if words.size == 1 { 6 } else { 16 }
+    :masks(_) => 22
+  }
 }
 
 // What follows the address, both in the request and in its confirmation.
-fn Write.word_or_count(self) -> u16 {
-  if @words.size == 1 { @words[0] } else { u16(@words.size) }
+fn word_or_count(words: [u16]) -> u16 {
+  proved require words.size <= max_write_registers
+
+  if words.size == 1 { words[0] } else { u16(words.size) }
 }
 
 // Checks what every reply has in common, and returns the exception code if it's a refusal.
@@ -217,27 +250,44 @@ pub spec fn has_function(query: Query, reply: [u8]) -> Bool {
 
 // Whether a device would take these bytes for this write.
 pub spec fn is_write_frame(write: Write, frame: [u8]) -> Bool {
-  count = write.words.size
-  first_word = if count == 1 { 4 } else { 7 }
-  frame.size == first_word + 2 * count + 2
-    and is_intact(frame)
+  is_intact(frame)
     and frame[0] == write.unit
     and frame[1] == write_function(write)
     and frame[2] * 256 + frame[3] == write.start
-    and (count == 1 or (frame[4] * 256 + frame[5] == count and frame[6] == 2 * count))
-    and every i in 0..count {
-      frame[first_word + 2 * i] * 256 + frame[first_word + 2 * i + 1] == write.words[i]
+    and match write.payload {
+      :words(words) => has_words(frame, words)
+      :masks(masks) => has_masks(frame, masks)
     }
 }
 
+spec fn has_words(frame: [u8], words: [u16]) -> Bool {
+  count = words.size
+  first_word = if count == 1 { 4 } else { 7 }
+  frame.size == first_word + 2 * count + 2
+    and (count == 1 or (frame[4] * 256 + frame[5] == count and frame[6] == 2 * count))
+    and every i in 0..count {
+      frame[first_word + 2 * i] * 256 + frame[first_word + 2 * i + 1] == words[i]
+    }
+}
+
+spec fn has_masks(frame: [u8], masks: Masks) -> Bool {
+  frame.size == 10
+    and frame[4] * 256 + frame[5] == masks.and_mask
+    and frame[6] * 256 + frame[7] == masks.or_mask
+}
+
 pub spec fn is_confirmation(write: Write, reply: [u8]) -> Bool {
-  reply.size == 8
+  reply.size == confirmation_size(write)
     and is_intact(reply)
     and reply[0] == write.unit
     and reply[1] == write_function(write)
     and reply[2] * 256 + reply[3] == write.start
-    and reply[4] * 256 + reply[5]
-      == if write.words.size == 1 { Int(write.words[0]) } else { write.words.size }
+    and match write.payload {
+      :words(words) => {
+        reply[4] * 256 + reply[5] == if words.size == 1 { Int(words[0]) } else { words.size }
+      }
+      :masks(masks) => has_masks(reply, masks)
+    }
 }
 
 pub spec fn is_write_refusal(write: Write, reply: [u8]) -> Bool {
@@ -253,12 +303,22 @@ pub spec fn first_problem(write: Write, reply: [u8]) -> BadReply {
   if not is_intact(reply) { return :bad_checksum }
   if reply[0] != write.unit { return :wrong_unit }
   if reply[1] % 0x80 != write_function(write) { return :wrong_function }
-  if reply.size != (if reply[1] >= 0x80 { 5 } else { 8 }) { return :wrong_size }
+  if reply.size != (if reply[1] >= 0x80 { 5 } else { confirmation_size(write) }) {
+    return :wrong_size
+  }
+
   :wrong_confirmation
 }
 
 spec fn write_function(write: Write) -> Int {
-  if write.words.size == 1 { 0x06 } else { 0x10 }
+  match write.payload {
+    :words(words) => if words.size == 1 { 0x06 } else { 0x10 }
+    :masks(_) => 0x16
+  }
+}
+
+spec fn confirmation_size(write: Write) -> Int {
+  if write_function(write) == 0x16 { 10 } else { 8 }
 }
 
 pub spec fn differs_only_at(a: [u8], b: [u8], at: Int) -> Bool {

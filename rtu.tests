@@ -88,8 +88,8 @@ test "a change to any one byte is caught" {
 }
 
 // These two are widely published as well.
-const write_one = Write { unit: 17, start: 1, words: [3] }
-const write_two = Write { unit: 17, start: 1, words: [0x000a, 0x0102] }
+const write_one = Write { unit: 17, start: 1, payload: :words([3]) }
+const write_two = Write { unit: 17, start: 1, payload: :words([0x000a, 0x0102]) }
 
 test "published writes" {
   expect write_one.frame() == [0x11, 0x06, 0x00, 0x01, 0x00, 0x03, 0x9a, 0x9b]
@@ -103,8 +103,9 @@ test "published writes" {
 test "every size of write is sent and confirmed, up to the last address" {
   for count in 1..=123 {
     start = 65_536 - count
-    write = Write { unit: 247, start, words: List.filled_by(count, i => u16(start + i - 300)) }
-    expect written(write.frame()) == List.filled_by(count, i => (start + i, write.words[i]))
+    words = List.filled_by(count, i => u16(start + i - 300))
+    write = Write { unit: 247, start, payload: :words(words) }
+    expect written(write.frame()) == List.filled_by(count, i => (start + i, words[i]))
     expect write.read_reply(confirmation(write.frame())) == :confirmed
   }
 }
@@ -139,7 +140,40 @@ test "the whole echo of a longer write is rejected" {
 
 // To reject these bytes would be to reject the device whenever it confirms this write.
 test "the start of a longer write's echo can be the same bytes as its confirmation" {
-  write = Write { unit: 17, start: 6148, words: [0x3900, 0] }
-  expect write.frame()[..confirmation_size] == confirmation(write.frame())
-  expect write.read_reply(write.frame()[..confirmation_size]) == :confirmed
+  write = Write { unit: 17, start: 6148, payload: :words([0x3900, 0]) }
+  expect write.frame()[..write.reply_size()] == confirmation(write.frame())
+  expect write.read_reply(write.frame()[..write.reply_size()]) == :confirmed
+}
+
+// These are the address and masks of the standard's example.
+const mask_write = Write {
+  unit: 17,
+  start: 4,
+  payload: :masks(Masks { and_mask: 0xf2, or_mask: 0x25 }),
+}
+
+test "a mask write is confirmed by its own ten bytes" (unit: Unit, start: Address, masks: Masks) {
+  expect mask_write.frame() == with_checksum([0x11, 0x16, 0x00, 0x04, 0x00, 0xf2, 0x00, 0x25])
+
+  write = Write { unit, start, payload: :masks(masks) }
+  expect write.frame().size == 10 and write.reply_size() == 10
+  expect write.read_reply(write.frame()) == :confirmed
+}
+
+test "a mask write's confirmation has to match in every bit of its address and masks" {
+  var body = copy mask_write.frame()[..8]
+  body[each(2..8)] ^= u8(1 << each(0..8))
+  expect mask_write.read_reply(with_checksum(body)) fails :wrong_confirmation
+}
+
+test "any other reply to a mask write is judged as for any write" (code: u8) {
+  expect mask_write.read_reply(with_checksum([17, 0x96, code])) == :refused(code)
+  expect mask_write.read_reply(with_checksum([18, 6])) fails :too_short
+  expect mask_write.read_reply(mask_write.frame()[..each(5..10)]) fails :bad_checksum
+  expect mask_write.read_reply(with_checksum([18, 22, 0, 4, 0, 0xf2, 0, 0x25])) fails :wrong_unit
+  expect mask_write.read_reply(with_checksum([17, 6, 0, 4, 0, 0xf2])) fails :wrong_function
+  expect mask_write.read_reply(with_checksum([17, 0x86, code])) fails :wrong_function
+  expect mask_write.read_reply(with_checksum([17, 22, 0, 4, 0, 0xf2])) fails :wrong_size
+  expect mask_write.read_reply(with_checksum([17, 0x96, 0, 4, 0, 0xf2, 0, 0x25])) fails :wrong_size
+  expect mask_write.read_reply(mask_write.frame() + [0]) fails :wrong_size
 }

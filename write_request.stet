@@ -10,7 +10,7 @@ pub type WriteRequest { pub readonly write: Write, pub readonly accepted: List<A
   // It writes the whole of each setting, and nothing else.
   claim is_run(@accepted)
     and @write.start == @accepted[0].start()
-    and @write.start + @write.words.size == @accepted[@accepted.size - 1].end()
+    and @write.start + @write.count() == @accepted[@accepted.size - 1].end()
   claim every each in @accepted { carries(@write, each) }
 
 // Whether there's a setting, and each later one starts where the last one ends.
@@ -20,10 +20,9 @@ pub spec fn is_run(accepted: [Accepted]) -> Bool {
 
 pub spec fn carries(write: Write, each: Accepted) -> Bool {
   write.start <= each.start()
-    and each.end() <= write.start + write.words.size
-    and every i in 0..each.words.size {
-      write.words[each.start() - write.start + i] == each.words[i]
-    }
+    and each.end() <= write.start + write.count()
+    and write.payload is :words(words)
+    and every i in 0..each.words.size { words[each.start() - write.start + i] == each.words[i] }
 }
 
 // A setting's name, with the value that a poll will return once it's written.
@@ -47,7 +46,7 @@ pub fn WriteRequest.new(unit: Unit, accepted: [Accepted]) -> WriteRequest {
     words.extend(each.words)
   }
 
-  WriteRequest { write: Write { unit, start, words }, accepted }
+  WriteRequest { write: Write { unit, start, payload: :words(words) }, accepted }
 }
 
 // Returns the bytes to send, with their checksum.
@@ -59,9 +58,9 @@ export fn WriteRequest.frame(self) -> List<u8> {
 
 // Returns how many bytes the device sends back, unless it refuses.
 export fn WriteRequest.reply_size(self) -> Size {
-  claim result == 8
+  claim result == if @write.payload is :masks(_) { 10 } else { 8 }
 
-  rtu.confirmation_size
+  @write.reply_size()
 }
 
 // Returns the settings that this request changes, in order of address, each with the value that it

@@ -52,8 +52,8 @@ export fn plan_writes(map: RegisterMap, changes: [Change]) -> List<WriteRequest>
   claim if succeeds {
     every request in result {
       request.write.unit == map.unit
-        and request.write.words.size <= map.max_write_registers
-        and avoids(map, :holding, request.write.start, request.write.words.size)
+        and request.write.count() <= map.max_write_registers
+        and avoids(map, :holding, request.write.start, request.write.count())
     }
   }
 
@@ -102,7 +102,7 @@ pub proof fn no_number_is_out_of_range(map: RegisterMap, changes: [Change]) {
 pub proof fn nothing_else_changes(map: RegisterMap, changes: [Change], at: Int, address: Int) {
   claim if plan_writes(map, changes) returns requests
       and requests.get(at) is some(request)
-      and request.write.start <= address < request.write.start + request.write.words.size {
+      and request.write.start <= address < request.write.start + request.write.count() {
     any reading in map.readings {
       reading.is_setting()
         and reading.address <= address < reading.address + reading.format.registers()
@@ -112,7 +112,7 @@ pub proof fn nothing_else_changes(map: RegisterMap, changes: [Change], at: Int, 
 
   if plan_writes(map, changes) returns requests
       and requests.get(at) is some(request)
-      and request.write.start <= address < request.write.start + request.write.words.size {
+      and request.write.start <= address < request.write.start + request.write.count() {
     run_has_no_gap(request.accepted, address, request.accepted.size)
   }
 }
@@ -213,8 +213,8 @@ fn group(map: RegisterMap, accepted: [Accepted]) -> List<WriteRequest> {
 
   claim every request in result {
     request.write.unit == map.unit
-      and request.write.words.size <= map.max_write_registers
-      and avoids(map, :holding, request.write.start, request.write.words.size)
+      and request.write.count() <= map.max_write_registers
+      and avoids(map, :holding, request.write.start, request.write.count())
   }
 
   claim every each in accepted {
@@ -234,8 +234,7 @@ fn group(map: RegisterMap, accepted: [Accepted]) -> List<WriteRequest> {
     }
 
     invariant every request in requests {
-      done == accepted.size
-        or request.write.start + request.write.words.size <= accepted[done].start()
+      done == accepted.size or request.write.start + request.write.count() <= accepted[done].start()
     }
 
     invariant done == accepted.size
@@ -311,7 +310,7 @@ spec fn includes(accepted: [Accepted], each: Accepted) -> Bool {
 spec fn are_ascending(requests: [WriteRequest]) -> Bool {
   every j in 0..requests.size {
     every i in 0..j {
-      requests[i].write.start + requests[i].write.words.size <= requests[j].write.start
+      requests[i].write.start + requests[i].write.count() <= requests[j].write.start
     }
   }
 }
@@ -324,13 +323,13 @@ spec fn are_full(requests: [WriteRequest], limit: Int) -> Bool {
 }
 
 spec fn can_add(request: WriteRequest, next: Accepted, limit: Int) -> Bool {
-  request.write.start + request.write.words.size == next.start()
-    and request.write.words.size + next.words.size <= limit
+  request.write.start + request.write.count() == next.start()
+    and request.write.count() + next.words.size <= limit
 }
 
 // Whether a reply has the write's words, at each address that they share.
 spec fn reflects(reply: [u8], query: Query, write: Write) -> Bool {
-  every i, word in write.words {
+  write.payload is :words(words) and every i, word in words {
     at = write.start + i - query.start
     if 0 <= at < query.count { reply.be16(3 + 2 * at) == word }
   }
