@@ -30,8 +30,8 @@ pub data Reading {
   // The first register's address as it's sent, from 0 to 65535. A manual's 40001 is usually 0 here.
   address: Int,
   format: Format,
-  // The numbers that it may be set to, if it's a setting. Only an integer or a float in the holding
-  // registers can be one, and no two settings may share a register.
+  // The numbers that it may be set to, if it's a setting. Only an integer, a float or a flag in
+  // the holding registers can be one. No two may share a register, except flags whose bits differ.
   writable: ValueRange? = none,
 }
 
@@ -48,6 +48,8 @@ pub fn Reading.end(self) -> Int {
   @address + @format.registers()
 }
 
+pub fn Reading.is_flag(self) -> Bool { @format is :flag(_) }
+
 pub type BadMap =
   | bad_unit
   | bad_limit
@@ -56,9 +58,10 @@ pub type BadMap =
   | bad_address(Text)
   | bad_format(BadFormat)
   | bad_write_limit
-  | cannot_be_writable(Text)  // It's a flag, a text or in the input registers.
+  | cannot_be_writable(Text)  // It's a text, or in the input registers.
   | bad_value_range(Text)
-  | shared_register(Overlap)
+  | shared_register(Overlap)  // At least one of them is a number.
+  | shared_bit(Overlap)       // Both are flags.
 
 pub data BadFormat { name: Text, flaw: Flaw }
 
@@ -75,9 +78,10 @@ BadMap is Shown {
       :bad_address(name) => "{name} has a register outside 0 to 65535"
       :bad_format(bad) => "{bad.name} {describe(bad.flaw)}"
       :bad_write_limit => "max_write_registers isn't from 1 to 123"
-      :cannot_be_writable(name) => "{name} is writable, but is a flag, a text or an input register"
+      :cannot_be_writable(name) => "{name} is writable, but is a text or an input register"
       :bad_value_range(name) => "{name} has a range that's backward or not finite"
       :shared_register(both) => "the settings {both.first} and {both.second} share a register"
+      :shared_bit(both) => "the settings {both.first} and {both.second} are the same bit"
     }
   }
 }
@@ -120,8 +124,9 @@ fn RegisterMap.check_settings(self) fails BadMap {
   claim succeeds == @has_sound_settings()
   claim if fails problem { @has_mistake(problem) }
 
-  // For each register of a setting, that setting's index in `readings`.
-  var owners = Map<Int, Size>()
+  // For each register that has settings, the last one's index in `readings`. Each flag's index is
+  // also kept by its address and bit.
+  var owners = Map<Int, Size>(), bit_owners = Map<(Int, Int), Size>()
   for at, reading in @readings {
     invariant every address, owner in owners { owner < at and @readings[owner].is_set_at(address) }
     invariant every i in 0..at {
@@ -133,7 +138,7 @@ fn RegisterMap.check_settings(self) fails BadMap {
     }
 
     range = reading.writable else continue
-    if reading.bank is :input or reading.format is :flag(_) | :text(_) {
+    if reading.bank is :input or reading.format is :text(_) {
       fail :cannot_be_writable(reading.name)
     }
 
@@ -145,10 +150,19 @@ fn RegisterMap.check_settings(self) fails BadMap {
 
     if not 1 <= @max_write_registers <= rtu.max_write_registers { fail :bad_write_limit }
 
-    // A number has one register or two, so these are all of them.
+    // A setting has one register or two, so these are all of them.
     (first, last) = (reading.address, reading.end() - 1)
-    if (owners.get(first) else owners.get(last)) is some(owner) {
+    if (owners.get(first) else owners.get(last)) is some(owner)
+        and not (reading.is_flag() and @readings[owner].is_flag()) {
       fail :shared_register(Overlap { first: @readings[owner].name, second: reading.name })
+    }
+
+    if reading.format is :flag(flag) {
+      if bit_owners.get((first, flag.bit)) is some(owner) {
+        fail :shared_bit(Overlap { first: @readings[owner].name, second: reading.name })
+      }
+
+      bit_owners[(first, flag.bit)] = at
     }
 
     owners[first] = at
@@ -205,14 +219,16 @@ pub spec fn RegisterMap.has_mistake(self, mistake: BadMap) -> Bool {
       not 1 <= @max_write_registers <= 123 and any reading in @readings { reading.is_setting() }
     }
     :cannot_be_writable(name) => any reading in @readings {
-      reading.name == name and reading.writable is not none and not reading.is_holding_number()
+      reading.name == name and reading.writable is not none and not reading.can_be_setting()
     }
     :bad_value_range(name) => any reading in @readings {
       reading.name == name and reading.writable is some(range) and not range.is_sound()
     }
-    :shared_register(both) => any j in 0..@readings.size {
+    :shared_register(both) | :shared_bit(both) => any j in 0..@readings.size {
       @readings[j].name == both.second and any i in 0..j {
-        @readings[i].name == both.first and are_overlapping_settings(@readings[i], @readings[j])
+        @readings[i].name == both.first
+          and are_overlapping_settings(@readings[i], @readings[j])
+          and (mistake is :shared_bit(_)) == (@readings[i].is_flag() and @readings[j].is_flag())
       }
     }
   }
@@ -223,11 +239,11 @@ pub spec fn Reading.is_sound(self) -> Bool {
 }
 
 pub spec fn Reading.is_setting(self) -> Bool {
-  @is_holding_number() and @writable is some(range) and range.is_sound()
+  @can_be_setting() and @writable is some(range) and range.is_sound()
 }
 
-spec fn Reading.is_holding_number(self) -> Bool {
-  @bank is :holding and @format is :integer(_) | :float(_)
+spec fn Reading.can_be_setting(self) -> Bool {
+  @bank is :holding and @format is :integer(_) | :float(_) | :flag(_)
 }
 
 spec fn ValueRange.is_sound(self) -> Bool {
@@ -243,4 +259,5 @@ spec fn are_overlapping_settings(a: Reading, b: Reading) -> Bool {
     and b.writable is not none
     and a.address < b.address + b.format.registers()
     and b.address < a.address + a.format.registers()
+    and not (a.format is :flag(one) and b.format is :flag(other) and one.bit != other.bit)
 }

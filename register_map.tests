@@ -61,6 +61,10 @@ fn setting(name: Str, address: Int, lowest: F64 = 0.0, highest: F64 = 9.0) -> Re
   Reading { ..counter(name, address), writable: ValueRange { lowest, highest } }
 }
 
+fn flag(name: Str, address: Int, bit: Int) -> Reading {
+  Reading { ..setting(name, address, 0.0, 1.0), format: :flag(Flag { bit }) }
+}
+
 fn check_settings(readings: [Reading], max_write_registers: Int = 2) {
   RegisterMap { ..empty, readings, max_write_registers }.check()
 }
@@ -72,13 +76,14 @@ test "the write limit matters only if there's a setting" {
   expect check_settings([counter("eggs", 0), setting("ration", 2)], limit) fails :bad_write_limit
 }
 
-test "only a number in the holding registers can be writable" {
+test "only a number or a flag in the holding registers can be writable" {
   ration = setting("ration", 0)
   check_settings([Reading { ..ration, format: :float(Float {}) }])
+  check_settings([flag("ration", 0, 0)])
 
   bad = each(
     Reading { ..ration, bank: :input },
-    Reading { ..ration, format: :flag(Flag { bit: 0 }) },
+    Reading { ..flag("ration", 0, 0), bank: :input },
     Reading { ..ration, format: :text(Characters { registers: 1 }) },
   )
   expect check_settings([bad]) fails :cannot_be_writable("ration")
@@ -109,11 +114,37 @@ test "a setting may share a register with a reading, but not with another settin
   })
 }
 
+test "a writable flag needs a write limit and a sound range, as a number does" {
+  expect check_settings([flag("fan", 0, 0)], each(0, 124)) fails :bad_write_limit
+  backward = Reading { ..flag("fan", 0, 0), writable: ValueRange { lowest: 1.0, highest: 0.0 } }
+  expect check_settings([backward]) fails :bad_value_range("fan")
+}
+
+test "writable flags may share a register, but not a bit" {
+  flags = List.filled_by(32, i => flag("f{i}", 10 + i % 2, i / 2))
+  check_settings(flags + [Reading { ..flag("polled", 10, 0), writable: none }, counter("all", 10)])
+
+  i = each(0..32)
+  expect check_settings(flags + [flag("again", 10 + i % 2, i / 2)]) fails :shared_bit(both)
+    and both == Overlap { first: "f{i}", second: "again" }
+}
+
+test "a writable flag can't be in either register of a writable number" {
+  check_settings([flag("below", 9, 15), setting("ration", 10), flag("above", 12, 0)])
+
+  pair: List<Reading> = [flag("fan", each(10, 11), each(0, 15)), setting("ration", 10)]
+  readings = each(pair, pair.reversed())
+  expect check_settings(readings) fails :shared_register(both)
+    and both == Overlap { first: readings[0].name, second: readings[1].name }
+}
+
 test "the log says what's wrong with a map's settings" {
   expect "{BadMap.bad_write_limit}" == "max_write_registers isn't from 1 to 123"
   expect "{BadMap.cannot_be_writable("fan")}"
-    == "fan is writable, but is a flag, a text or an input register"
+    == "fan is writable, but is a text or an input register"
   expect "{BadMap.bad_value_range("target")}" == "target has a range that's backward or not finite"
   expect "{BadMap.shared_register(Overlap { first: "a", second: "b" })}"
     == "the settings a and b share a register"
+  expect "{BadMap.shared_bit(Overlap { first: "a", second: "b" })}"
+    == "the settings a and b are the same bit"
 }
