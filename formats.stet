@@ -228,16 +228,20 @@ fn Scale.apply(self, raw: F64) -> F64 {
 }
 
 // Returns the registers that come nearest to this measurement, or none if it's beyond what they can
-// hold. They may be a missing-value code.
+// hold. They may be a missing-value code. A flag's register has 0 in its other bits.
 pub fn Format.encode(self, number: F64) -> List<u16>? {
+  proved require if self is :flag(flag) { 0 <= flag.bit <= 15 }
   claim (result is not none) == @can_hold(number)
   claim if result is some(words) { @stores(words, number) }
-  claim if result is some(words) { @says_absent(words) == @rounds_to_code(number) }
+  claim if result is some(words) and self is not :flag(_) {
+    @says_absent(words) == @rounds_to_code(number)
+  }
 
   match self {
     :integer(integer) => integer.encode(number)
     :float(float) => float.encode(number)
-    :flag(_) | :text(_) => none
+    :flag(flag) => flag.encode(number)
+    :text(_) => none
   }
 }
 
@@ -254,6 +258,14 @@ fn Float.encode(self, number: F64) -> List<u16>? {
   raw = F32(@scale.undo(number))
   if not raw.is_finite() { return none }
   split(raw.bits(), @word_order)
+}
+
+fn Flag.encode(self, number: F64) -> List<u16>? {
+  proved require 0 <= @bit <= 15
+
+  if number == 1.0 { return [u16(1) << @bit] }
+  if number == 0.0 { return [0] }
+  none
 }
 
 fn split(bits: u32, order: Order) -> List<u16> {
@@ -315,7 +327,8 @@ pub spec fn Format.can_hold(self, number: F64) -> Bool {
         :int32 => -0x8000_0000 <= raw <= 0x7fff_ffff
       }
     :float(float) => nearest_single(number, float.scale).is_finite()
-    :flag(_) | :text(_) => false
+    :flag(_) => number == 0.0 or number == 1.0
+    :text(_) => false
   }
 }
 
@@ -329,7 +342,11 @@ pub spec fn Format.stores(self, words: [u16], number: F64) -> Bool {
     :float(float) => {
       long_word(words[0], words[1], float.word_order) == nearest_single(number, float.scale).bits()
     }
-    :flag(_) | :text(_) => false
+    :flag(flag) => {
+      @is_sound()
+        and if number == 1.0 { words[0] == 1 << flag.bit } else { number == 0.0 and words[0] == 0 }
+    }
+    :text(_) => false
   }
 }
 

@@ -40,6 +40,14 @@ pub fn written(request: [u8]) -> List<(Int, u16)> {
   List.filled_by(count, i => (start + i, request.load_be16(7 + 2 * i)))
 }
 
+// Returns what a register holds after a mask write, by the standard's formula.
+pub fn masked(request: [u8], before: u16) -> u16 {
+  expect request.size == 10 and request[1] == 22 and request == with_checksum(request[..8])
+
+  (and_mask, or_mask) = (request.load_be16(4), request.load_be16(6))
+  (before & and_mask) | (or_mask & ~and_mask)
+}
+
 pub fn confirmation(request: [u8]) -> List<u8> {
   with_checksum(request[..if request[1] == 22 { 8 } else { 6 }])
 }

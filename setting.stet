@@ -13,7 +13,7 @@ pub type Fault =
   | forbidden  // One of its registers is forbidden.
   // The number is outside the range or isn't finite, or an integer rounds out of it.
   | out_of_range
-  | does_not_fit  // Its registers can't hold the number.
+  | does_not_fit  // Its registers can't hold the number. A flag holds only 0 and 1.
   | missing_code  // The number would be stored as one of its missing-value codes.
 
 // A number that a setting has accepted.
@@ -21,14 +21,18 @@ pub type Accepted {
   pub readonly setting: Reading,
   pub readonly number: F64,
   pub readonly words: List<u16>,
-  // What a poll will return, which rounding may have moved from the number.
+  // What a poll will return, which rounding may have moved from the number. A flag's is 1 or 0.
   pub readonly value: F64,
 }
   claim @setting.is_sound() and @words.size == @setting.format.registers()
   claim is_in_range(@setting, @number)
   claim @setting.format.stores(@words, @number)
-  claim not @setting.format.says_absent(@words)
-    and @setting.format.says(@words, :measurement(@value))
+  claim if @is_flag() {
+    identical(@value, if @number == 1.0 { 1.0 } else { 0.0 })
+  } else {
+    not @setting.format.says_absent(@words) and @setting.format.says(@words, :measurement(@value))
+  }
+
   claim if @setting.format is :integer(_) { is_in_range(@setting, @value) }
 
 pub fn Accepted.start(self) -> Int { @setting.address }
@@ -38,6 +42,13 @@ pub fn Accepted.end(self) -> Int {
   claim result == @start() + @setting.format.registers()
 
   @setting.end()
+}
+
+pub fn Accepted.is_flag(self) -> Bool { @setting.is_flag() }
+
+// The lowest bit that it has in its registers.
+pub fn Accepted.bit(self) -> Int {
+  if @setting.format is :flag(flag) { flag.bit } else { 0 }
 }
 
 pub fn accept(setting: Reading, number: F64) -> Accepted fails Fault {
@@ -52,6 +63,9 @@ pub fn accept(setting: Reading, number: F64) -> Accepted fails Fault {
   range = setting.writable else fail :not_writable
   if not range.has(number) { fail :out_of_range }
   words = setting.format.encode(number) else fail :does_not_fit
+  if setting.is_flag() {
+    return Accepted { setting, number, words, value: if words[0] == 0 { 0.0 } else { 1.0 } }
+  }
 
   // This is a poll's own decoder, so the two can't disagree about the value or about a code.
   :measurement(value) = setting.format.decode(words) else fail :missing_code

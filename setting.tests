@@ -1,4 +1,4 @@
-import ./formats { Float, Format, Integer, Scale }
+import ./formats { Flag, Float, Format, Integer, Scale }
 import ./register_map { ValueRange }
 
 fn setting(format: Format, lowest: F64, highest: F64) -> Reading {
@@ -53,6 +53,14 @@ test "a float is never stored as a missing-value code, even by rounding" {
   alarm = setting(:float(Float { missing: [-999.9, 0.0] }), -1000.0, 1000.0)
   expect accept(alarm, each(-999.9, -999.900001, 0.0, 1e-60)) fails :missing_code
   expect accept(alarm, -0.0).words == [0x8000, 0]
+}
+
+test "a flag takes only 0 and 1, however wide its range is, and nothing is rounded" {
+  lights = setting(:flag(Flag { bit: each(0, 15) }), -9.0, 9.0)
+  expect accept(lights, 0.0).value == 0.0 and accept(lights, 1.0).value == 1.0
+  for number in [-1.0, 5e-324, 0.5, 1.0.nextafter(0.0), 1.0.nextafter(2.0), 2.0] {
+    expect accept(lights, number) fails :does_not_fit
+  }
 }
 
 test "a reading with no range isn't writable" {

@@ -2,7 +2,8 @@
 
 part of henhouse
 
-// A setting's name, and the number to give it, in the units that a poll returns.
+// A setting's name, and the number to give it, in the units that a poll returns. A flag takes 1
+// for on and 0 for off.
 pub data Change { name: Text, number: F64 }
 
 pub type WriteError = bad_map(BadMap) | bad_change(BadChange)
@@ -78,7 +79,7 @@ export fn plan_writes(map: RegisterMap, changes: [Change]) -> List<WriteRequest>
   }
 
   map.check() catch problem { fail :bad_map(problem) }
-  accepted = accept_all(map, changes).sorted_by(each => each.start())
+  accepted = accept_all(map, changes).sorted_by(each => (each.start(), each.bit()))
   check_reach(map, accepted)
   group(map, accepted)
 }
@@ -204,11 +205,12 @@ fn check_reach(map: RegisterMap, accepted: [Accepted]) fails WriteError {
 
 // Each request starts at the lowest setting that's left, and takes those after it until there's a
 // gap or one doesn't fit. Unlike a read, it can't pass over a register that wasn't asked for.
+// The flags of one register have a request to themselves.
 fn group(map: RegisterMap, accepted: [Accepted]) -> List<WriteRequest> {
   proved require map.is_sound() and (accepted.is_empty() or map.max_write_registers <= 123)
   proved require every each in accepted { can_write(map, each.setting) }
   proved require every j in 0..accepted.size {
-    every i in 0..j { accepted[i].end() <= accepted[j].start() }
+    every i in 0..j { is_below(accepted[i], accepted[j]) }
   }
 
   claim every request in result {
@@ -244,7 +246,8 @@ fn group(map: RegisterMap, accepted: [Accepted]) -> List<WriteRequest> {
     start = accepted[done].start()
     var end = accepted[done].end(), after = done + 1
     while accepted.get(after) is some(next)
-        and next.start() == end
+        and next.is_flag() == accepted[done].is_flag()
+        and next.start() == (if next.is_flag() { start } else { end })
         and next.end() - start <= map.max_write_registers {
       invariant done < after <= accepted.size and end == accepted[after - 1].end()
       invariant end - start <= map.max_write_registers and avoids(map, :holding, start, end - start)
@@ -307,6 +310,14 @@ spec fn includes(accepted: [Accepted], each: Accepted) -> Bool {
   any other in accepted { identical(other, each) }
 }
 
+spec fn is_below(lower: Accepted, higher: Accepted) -> Bool {
+  lower.end() <= higher.start()
+    or (lower.is_flag()
+      and higher.is_flag()
+      and lower.start() == higher.start()
+      and lower.bit() < higher.bit())
+}
+
 spec fn are_ascending(requests: [WriteRequest]) -> Bool {
   every j in 0..requests.size {
     every i in 0..j {
@@ -315,7 +326,7 @@ spec fn are_ascending(requests: [WriteRequest]) -> Bool {
   }
 }
 
-// Whether no request could have taken the first setting of the next.
+// Whether no request of numbers could have taken the first setting of the next.
 spec fn are_full(requests: [WriteRequest], limit: Int) -> Bool {
   every i in 1..requests.size {
     requests[i].accepted.first() is some(next) and not can_add(requests[i - 1], next, limit)
@@ -323,7 +334,9 @@ spec fn are_full(requests: [WriteRequest], limit: Int) -> Bool {
 }
 
 spec fn can_add(request: WriteRequest, next: Accepted, limit: Int) -> Bool {
-  request.write.start + request.write.count() == next.start()
+  request.write.payload is :words(_)
+    and not next.is_flag()
+    and request.write.start + request.write.count() == next.start()
     and request.write.count() + next.words.size <= limit
 }
 

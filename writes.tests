@@ -1,6 +1,6 @@
 import codec
-import ./formats { Encoding, Float, Format, Integer, Order, Scale }
-import ./helpers { answer, confirmation, written }
+import ./formats { Encoding, Flag, Float, Format, Integer, Order, Scale }
+import ./helpers { answer, confirmation, masked, written }
 import ./register_map { Overlap, ValueRange }
 import ./request { Sample }
 
@@ -202,6 +202,93 @@ test "the write limit is apart from the read limit" {
   map = RegisterMap { ..house(), max_registers: 1 }
   expect set(map, [("ration", 1.0)]).size == 1
   expect plan(map, ["ration"]) fails :too_wide("ration")
+}
+
+fn flag(name: Str, address: Int, bit: Int, missing: [Int] = []) -> Reading {
+  setting(name, address, :flag(Flag { bit, missing }), 0.0, 1.0)
+}
+
+fn flag_house(max_write_registers: Int = 3) -> RegisterMap {
+  tenths = integer(:int16, Scale { divisor: 10 })
+  readings = [
+    setting("target", 10, tenths, 15.0, 32.0),
+    flag("feeder", 11, 3),
+    flag("lights", 11, 0),
+    Reading { ..flag("door_open", 11, 8), writable: none },
+    setting("night_offset", 12, tenths, -5.0, 5.0),
+    setting("alarm_reset", 13, :flag(Flag { bit: 15 }), 1.0, 1.0),
+    flag("heater_on", 20, 0),
+  ]
+
+  RegisterMap { ..house(max_write_registers), readings }
+}
+
+test "one flag is switched on or off" {
+  expect shown(set(flag_house(), [("lights", 1.0)])) == ["11 16 00 0b ff fe 00 01 c2 ef: lights 1"]
+
+  off = set(flag_house(), [("lights", each(0.0, -0.0))])
+  expect shown(off) == ["11 16 00 0b ff fe 00 00 03 2f: lights 0"]
+  expect off[0].settings()[0].value.bits() == 0
+}
+
+test "a flag's replies" {
+  request = set(flag_house(), [("lights", 1.0)])[0]
+  expect request.reply_size() == 10
+  expect request.check_reply(bytes("11 16 00 0b ff fe 00 01 c2 ef")) == :confirmed
+  expect request.check_reply(bytes("11 96 01 8f a5")) == :refused(1)
+  expect request.check_reply(bytes("11 16 00 0b ff fe 00 00 03 2f")) fails :wrong_confirmation
+  expect request.check_reply(bytes("11 16 00 0b ff f6 00 01 43 2d")) fails :wrong_confirmation
+  expect request.check_reply(bytes("11 16 00 0b ff fe fb 2b")) fails :wrong_size
+}
+
+test "the flags of a register share a request, and leave its other bits alone" {
+  map = flag_house(each(3, 1))
+  requests = set(map, [("feeder", 1.0), ("lights", 0.0)])
+  expect shown(requests) == ["11 16 00 0b ff f6 00 08 83 2b: lights 0, feeder 1"]
+  expect masked(requests[0].frame(), 0x0101) == 0x0108
+
+  poll = plan(map, ["lights", "feeder", "door_open"])[0]
+  expect poll.decode(answer(poll.frame(), (_, _) => 0x0108)) == :samples([
+    Sample { name: "feeder", value: :flag(true) },
+    Sample { name: "lights", value: :flag(false) },
+    Sample { name: "door_open", value: :flag(true) },
+  ])
+}
+
+test "flags take their place among numbers by address, and never share a request with one" {
+  pairs = [("alarm_reset", 1.0), ("night_offset", -1.5), ("lights", 1.0), ("target", 21.5)]
+  expect shown(set(flag_house(), pairs)) == [
+    "11 06 00 0a 00 d7 eb 06: target 21.5",
+    "11 16 00 0b ff fe 00 01 c2 ef: lights 1",
+    "11 06 00 0c ff f1 cb 2d: night_offset -1.5",
+    "11 16 00 0d 7f ff 80 00 92 ef: alarm_reset 1",
+  ]
+}
+
+test "one bad flag fails every change, and is the one that's named" {
+  (name, number, fault) = each(
+    ("lights", 0.5, Fault.does_not_fit),
+    ("lights", 2.0, Fault.out_of_range),
+    ("lights", F64.nan(), Fault.out_of_range),
+    ("alarm_reset", 0.0, Fault.out_of_range),
+    ("door_open", 1.0, Fault.not_writable),
+    ("heater_on", 1.0, Fault.forbidden),
+  )
+  expect_fault(flag_house(), [("target", 21.5), (name, number)], name, fault)
+  expect_fault(
+    flag_house(),
+    [("target", 21.5), ("lights", 1.0), ("lights", 1.0)],
+    "lights",
+    :given_twice,
+  )
+}
+
+test "two writable flags on one bit, or one in the input registers, are a mistake in the map" {
+  var same_bit = flag_house(), in_input = flag_house()
+  same_bit.readings[1] = flag("feeder", 11, 0)
+  expect_mistake(same_bit, :shared_bit(Overlap { first: "feeder", second: "lights" }))
+  in_input.readings[2].bank = :input
+  expect_mistake(in_input, :cannot_be_writable("lights"))
 }
 
 // A small device's settings, from the lowest address up. Most of them touch, and most are changed.
