@@ -1,7 +1,7 @@
 # Notes
 
 ## Open questions
-- **May a flag be switched if that could leave one of its missing-value codes in its register?** We say no, because of rule 7. A mask write doesn't know the other bits, so turning on a flag whose code is 0xFFFF would make it poll as absent if the rest were all on. The cost is that such a flag can only be turned on together with another of its register that's turned off. If the device can never really reach the code that way, map the bit a second time, as a writable flag with no codes.
+- **May a flag be switched if that could leave one of its missing-value codes in its register?** We say no, because of rule 7. A mask write doesn't know the other bits, so turning on a flag whose code is 0xFFFF would make it poll as absent if the rest were all on. The cost is that such a flag can only be turned on together with another of its register that's turned off. If the device can never really reach the code that way, map the bit twice: once with its codes, to poll it, and once as writable with none.
 
 ## Rules that must always hold
 1. No request reads or writes more registers than the device allows.

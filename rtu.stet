@@ -53,6 +53,9 @@ pub type Payload = words(List<u16>) | masks(Masks)
 // The register keeps the bits that are 1 in the AND mask, and takes the others from the OR mask.
 pub data Masks { and_mask: u16, or_mask: u16 }
 
+// Whether the register could hold this word afterward, depending on what it held before.
+pub fn Masks.can_leave(self, word: u16) -> Bool { (word ^ @or_mask) & ~@and_mask == 0 }
+
 // How many registers it writes.
 pub fn Payload.count(self) -> Size {
   if self is :words(words) { words.size } else { 1 }

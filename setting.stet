@@ -14,7 +14,9 @@ pub type Fault =
   // The number is outside the range or isn't finite, or an integer rounds out of it.
   | out_of_range
   | does_not_fit  // Its registers can't hold the number. A flag holds only 0 and 1.
-  | missing_code  // The number would be stored as one of its missing-value codes.
+  // The number would be stored as one of its missing-value codes, or a flag's register could be
+  // left holding one.
+  | missing_code
 
 // A number that a setting has accepted.
 pub type Accepted {
@@ -63,6 +65,9 @@ pub fn accept(setting: Reading, number: F64) -> Accepted fails Fault {
   range = setting.writable else fail :not_writable
   if not range.has(number) { fail :out_of_range }
   words = setting.format.encode(number) else fail :does_not_fit
+
+  // A flag's codes can't be judged without the flags that are switched with it, so `plan_writes`
+  // does that.
   if setting.is_flag() {
     return Accepted { setting, number, words, value: if words[0] == 0 { 0.0 } else { 1.0 } }
   }

@@ -40,7 +40,10 @@ export fn plan_writes(map: RegisterMap, changes: [Change]) -> List<WriteRequest>
   claim succeeds
     == (map.is_sound() and repeats_no_change(changes) and every change in changes {
       any reading in map.readings {
-        reading.name == change.name and can_take(reading, change.number) and can_write(map, reading)
+        reading.name == change.name
+          and can_take(reading, change.number)
+          and can_write(map, reading)
+          and not risks_code(map, changes, reading)
       }
     })
 
@@ -81,7 +84,9 @@ export fn plan_writes(map: RegisterMap, changes: [Change]) -> List<WriteRequest>
   map.check() catch problem { fail :bad_map(problem) }
   accepted = accept_all(map, changes).sorted_by(each => (each.start(), each.bit()))
   check_reach(map, accepted)
-  group(map, accepted)
+  requests = group(map, accepted)
+  check_codes(requests)
+  requests
 }
 
 // If the caller gives any number that its setting's range rules out, nothing is written.
@@ -263,6 +268,20 @@ fn group(map: RegisterMap, accepted: [Accepted]) -> List<WriteRequest> {
   requests
 }
 
+// Checks that no flag could poll as absent once it's switched. Its codes are values of the whole
+// register, whose other bits could be anything.
+fn check_codes(requests: [WriteRequest]) fails WriteError {
+  for request in requests {
+    :masks(masks) = request.write.payload else continue
+    for each in request.accepted {
+      if each.setting.format is :flag(flag)
+          and flag.missing.any(code => masks.can_leave(u16.wrap(code))) {
+        fail blame(each.setting.name, :missing_code)
+      }
+    }
+  }
+}
+
 fn blame(name: Str, fault: Fault) -> WriteError { :bad_change(BadChange { name, fault }) }
 
 spec fn repeats_no_change(changes: [Change]) -> Bool {
@@ -276,6 +295,24 @@ spec fn can_write(map: RegisterMap, setting: Reading) -> Bool {
     and avoids(map, :holding, setting.address, setting.format.registers())
 }
 
+// Whether it's a flag, and one of its codes has every named bit of its register as it's asked for.
+spec fn risks_code(map: RegisterMap, changes: [Change], setting: Reading) -> Bool {
+  setting.format is :flag(flag)
+    and any code in flag.missing { is_as_asked(map, changes, setting.address, u16.wrap(code)) }
+}
+
+spec fn is_as_asked(map: RegisterMap, changes: [Change], address: Int, word: u16) -> Bool {
+  every change in changes {
+    every reading in map.readings {
+      if reading.name == change.name
+          and reading.address == address
+          and reading.format is :flag(flag) {
+        is_set(word, flag.bit) == (change.number == 1.0)
+      }
+    }
+  }
+}
+
 spec fn is_at_fault(map: RegisterMap, changes: [Change], bad: BadChange) -> Bool {
   any j, change in changes {
     change.name == bad.name and match bad.fault {
@@ -284,7 +321,8 @@ spec fn is_at_fault(map: RegisterMap, changes: [Change], bad: BadChange) -> Bool
       else => any reading in map.readings {
         reading.name == bad.name
           and (refuses(reading, change.number, bad.fault)
-            or is_out_of_reach(map, reading, bad.fault))
+            or is_out_of_reach(map, reading, bad.fault)
+            or (bad.fault is :missing_code and risks_code(map, changes, reading)))
       }
     }
   }

@@ -283,6 +283,35 @@ test "one bad flag fails every change, and is the one that's named" {
   )
 }
 
+fn with_codes_for_lights(missing: [Int]) -> RegisterMap {
+  var map = flag_house()
+  map.readings[2] = flag("lights", 11, 0, missing)
+  map
+}
+
+// If the register held 0xfffe, turning the lights on would make them poll as absent.
+test "a flag isn't switched if that could leave one of its codes, however that's written" {
+  map = with_codes_for_lights([0x0100, each(0xffff, -1)])
+  expect_fault(map, [("target", 21.5), ("lights", each(1.0, 0.0))], "lights", :missing_code)
+  expect_fault(map, [("feeder", 1.0), ("lights", 1.0)], "lights", :missing_code)
+  expect_fault(map, [("alarm_reset", 1.0), ("lights", 1.0)], "lights", :missing_code)
+}
+
+test "a flag with codes is switched if any named bit of its register rules them out" {
+  all_on = with_codes_for_lights([0xffff])
+  all_off = with_codes_for_lights([0])
+  expect shown(set(all_on, [("lights", 0.0)])) == ["11 16 00 0b ff fe 00 00 03 2f: lights 0"]
+  expect shown(set(all_off, [("lights", 1.0)])) == ["11 16 00 0b ff fe 00 01 c2 ef: lights 1"]
+  expect shown(set(all_on, [("lights", 1.0), ("feeder", 0.0)]))
+    == ["11 16 00 0b ff f6 00 01 43 2d: lights 1, feeder 0"]
+  expect shown(set(all_off, [("lights", 0.0), ("feeder", 1.0)]))
+    == ["11 16 00 0b ff f6 00 08 83 2b: lights 0, feeder 1"]
+}
+
+test "the codes of a flag that isn't named don't stop another" {
+  expect set(with_codes_for_lights([0xffff, 0]), [("feeder", each(1.0, 0.0))]).size == 1
+}
+
 test "two writable flags on one bit, or one in the input registers, are a mistake in the map" {
   var same_bit = flag_house(), in_input = flag_house()
   same_bit.readings[1] = flag("feeder", 11, 0)
