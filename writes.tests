@@ -1,5 +1,5 @@
 import codec
-import ./formats { Encoding, Flag, Float, Format, Integer, Order, Scale }
+import ./formats { Encoding, Flag, Float, Format, Integer, Order, Scale, Value }
 import ./helpers { answer, confirmation, masked, written }
 import ./register_map { Overlap, ValueRange }
 import ./request { Sample }
@@ -424,5 +424,131 @@ test "changes fail exactly if a setting is too wide or forbidden, wherever the r
     expect plan_wishes(map, wishes).size == grouped_addresses(wishes, limit).size
   } else {
     expect plan_wishes(map, wishes) fails :bad_change(bad) and faults.has(bad)
+  }
+}
+
+// A register that's a number, or has up to four flags. A flag's codes use only those four bits.
+type Nibble = Int where 0 <= it < 16
+data Switch { is_named: Bool, is_on: Bool, code: Nibble?, rank: u8 }
+type Register = number(u8) | flags([Switch; 4])
+
+const flag_bits = [0, 7, 8, 15]
+
+fn spread(nibble: Int) -> Int {
+  var word = 0
+  for i, bit in flag_bits { word += nibble / 2.pow(i) % 2 * 2.pow(bit) }
+  word
+}
+
+// What the register should hold afterward, worked out a bit at a time and with no masks.
+fn switched(before: Int, switches: [Switch]) -> Int {
+  var word = before
+  for i, switch in switches {
+    worth = 2.pow(flag_bits[i])
+    if switch.is_named {
+      word += (if switch.is_on { worth } else { 0 }) - word / worth % 2 * worth
+    }
+  }
+
+  word
+}
+
+// The map and the wishes for registers that follow one another from address 0.
+fn mixed_house(registers: [Register], limit: Int) -> (RegisterMap, List<Wish>) {
+  var readings = List<Reading>(), wishes = List<Wish>()
+  for address, register in registers {
+    match register {
+      :number(n) => {
+        name = "n{address}"
+        readings.push(setting(name, address, integer(:uint16), 0.0, 255.0))
+        wishes.push(Wish { name, address, width: 1, number: F64(n), value: F64(n), rank: n })
+      }
+      :flags(switches) => for i, switch in switches {
+        (name, number) = ("f{address}.{i}", if switch.is_on { 1.0 } else { 0.0 })
+        missing: List<Int> = if switch.code is some(code) { [spread(code)] } else { [] }
+        readings.push(flag(name, address, flag_bits[i], missing))
+        if switch.is_named {
+          wishes.push(Wish { name, address, width: 1, number, value: number, rank: switch.rank })
+        }
+      }
+    }
+  }
+
+  (RegisterMap { ..house(limit), forbidden: [], readings: readings.reversed() }, wishes)
+}
+
+// The named flags that would poll as absent, found by trying all that their registers could hold.
+fn flags_at_risk(registers: [Register]) -> List<Text> {
+  var names = List<Text>()
+  for address, register in registers {
+    :flags(switches) = register else continue
+    outcomes = List.filled_by(16, before => switched(spread(before), switches))
+    for i, switch in switches {
+      if switch.is_named and switch.code is some(code) and outcomes.has(spread(code)) {
+        names.push("f{address}.{i}")
+      }
+    }
+  }
+
+  names
+}
+
+test "flags among numbers change just their own bits and poll as promised, or else risk a code" (
+  drawn: List<Register>,
+  spare: Die,
+  before: u16,
+) {
+  registers = drawn.first_items(each(1, 3, 8))
+  (map, wishes) = mixed_house(registers, 1 + spare)
+  at_risk = flags_at_risk(registers)
+  if not at_risk.is_empty() {
+    expect plan_wishes(map, wishes) fails :bad_change(bad)
+      and bad.fault is :missing_code
+      and at_risk.has(bad.name)
+    return
+  }
+
+  requests = plan_wishes(map, wishes)
+  expect requests.flat_map(request => request.settings()).map(each => (each.name, each.value))
+    == wishes.map(wish => (wish.name, wish.value))
+
+  var device = List.filled(registers.size, before)
+  var masked_at = List<Int>(), written_at = List<List<Int>>()
+  for request in requests {
+    frame = request.frame()
+    if frame[1] == 22 {
+      address = Int(frame.load_be16(2))
+      device[address] = masked(frame, device[address])
+      masked_at.push(address)
+    } else {
+      for (address, word) in written(frame) { device[address] = word }
+      written_at.push(written(frame).map(change => change.0))
+    }
+
+    expect request.check_reply(confirmation(frame)) == :confirmed
+  }
+
+  numbers = wishes.filter(wish => registers[wish.address] is :number(_))
+  expect written_at == grouped_addresses(numbers, 1 + spare)
+  expect masked_at.size == registers.count(
+    register => register is :flags(switches) and switches.any(switch => switch.is_named)
+  )
+  for address, register in registers {
+    expect Int(device[address]) == match register {
+      :number(n) => Int(n)
+      :flags(switches) => switched(before, switches)
+    }
+  }
+
+  for wish in wishes {
+    poll = plan(map, [wish.name])[0]
+    value: Value = if numbers.has(wish) {
+      :measurement(wish.value)
+    } else {
+      :flag(wish.value == 1.0)
+    }
+
+    expect poll.decode(answer(poll.frame(), (_, address) => device[address]))
+      == :samples([Sample { name: wish.name, value }])
   }
 }
