@@ -54,6 +54,15 @@ request 11 10 00 0c 00 02 04 e2 40 00 01 51 56
   ration: 1234.56
 END
 
+$out/set feeder 1 lights 0 target 21.5 > $out/set.txt
+diff - $out/set.txt <<'END'
+request 11 06 00 0a 00 d7 eb 06
+  target: 21.5
+request 11 16 00 11 ff f6 00 08 da e9
+  lights: 0
+  feeder: 1
+END
+
 status=0
 $out/set ammonia_alarm 25.1 target 21.5 > $out/set.txt || status=$?
 test $status = 1
@@ -77,6 +86,7 @@ expect_set_error() {
 expect_set_error "set: can't set flock_age: it isn't writable" target 21.5 flock_age 30
 expect_set_error "set: can't set target: the number is outside its range, or would be once it's rounded" \
   target nan
+expect_set_error "set: can't set lights: its registers can't hold the number" target 21.5 lights 0.5
 expect_set_error "set: 21,5 isn't a number" ration 9 target 21,5
 expect_set_error "usage: set [NAME NUMBER]..." ration 9 target
 

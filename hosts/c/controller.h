@@ -63,22 +63,29 @@ static inline size_t exchange(const Controller *controller, const uint8_t reques
   return seal(reply, size);
 }
 
-// The same for a write, which changes all of its registers or none.
+// The same for a write or a mask write, which changes all of its registers or none.
 static inline size_t exchange_write(Controller *controller, const uint8_t *request, size_t size,
                                     uint8_t *reply) {
   if (size < 8 || request[0] != controller->unit || frame_checksum(request, size) != 0) return 0;
 
   int function = request[1], start = request[2] << 8 | request[3];
-  int count = function == 6 ? 1 : request[4] << 8 | request[5];
+  int count = function != 16 ? 1 : request[4] << 8 | request[5];
   memcpy(reply, request, 6);
-  if (function != 6 && function != 16) return refuse(reply, 1);
+  if (function != 6 && function != 16 && function != 22) return refuse(reply, 1);
   if (count < 1 || count > controller->max_write_registers) return refuse(reply, 3);
-  if (function == 6 ? size != 8 : request[6] != 2 * count || size != 9u + request[6]) {
-    return refuse(reply, 3);
-  }
+  if (function == 16 && request[6] != 2 * count) return refuse(reply, 3);
+  if (size != (function == 6 ? 8 : function == 22 ? 10 : 9u + request[6])) return refuse(reply, 3);
 
   for (int address = start; address < start + count; address++) {
     if (address > 65535 || controller->is_forbidden[HOLDING][address]) return refuse(reply, 2);
+  }
+
+  if (function == 22) {
+    int and_mask = request[4] << 8 | request[5], or_mask = request[6] << 8 | request[7];
+    uint16_t *word = &controller->registers[HOLDING][start];
+    *word = (*word & and_mask) | (or_mask & ~and_mask);
+    memcpy(reply, request, 8);
+    return seal(reply, 8);
   }
 
   const uint8_t *words = request + (function == 6 ? 4 : 7);

@@ -1,6 +1,8 @@
 // Changes settings of a made-up henhouse controller, and prints the requests and what came of them.
 //
 //   set [NAME NUMBER]...
+//
+// A flag's number is 1 for on and 0 for off.
 #include <stdio.h>
 #include <stdlib.h>
 #include <string.h>
@@ -19,6 +21,8 @@ static henhouse_Reading readings[] = {
                        .scale = DIVIDED_BY(100))},
     {TEXT("ammonia_alarm"), henhouse_Bank_holding, 15, .writable = BETWEEN(5, 25.1),
      .format = FLOAT(.scale = DIVIDED_BY(1))},
+    {TEXT("lights"), henhouse_Bank_holding, 17, .writable = BETWEEN(0, 1), .format = FLAG(.bit = 0)},
+    {TEXT("feeder"), henhouse_Bank_holding, 17, .writable = BETWEEN(0, 1), .format = FLAG(.bit = 3)},
     {TEXT("flock_age"), henhouse_Bank_holding, 50,
      .format = INTEGER(.encoding = henhouse_Encoding_uint16, .scale = DIVIDED_BY(1))},
 };
