@@ -239,8 +239,8 @@ static void check_values_outside_their_types(void) {
 // A setting is named for its address, which also gives the number that it's set to.
 static double number_for(int address) { return (address * 7 % 60000 - 30000) / 10.0; }
 
-// Checks a write's reply, and that its settings come from `address` up. Returns the next address.
-static int send_write(const henhouse_WriteRequest *request, int address, int step) {
+// Sends a write, and checks that it's confirmed.
+static void confirm(const henhouse_WriteRequest *request) {
   uint8_t bytes[MAX_FRAME];
   henhouse_U8List frame = henhouse_WriteRequest_frame(request);
   size_t size = exchange_write(&controller, frame.data, frame.size, bytes);
@@ -250,6 +250,11 @@ static int send_write(const henhouse_WriteRequest *request, int address, int ste
       henhouse_WriteRequest_check_reply(request, (henhouse_Bytes){bytes, size});
   assert(reply.kind == henhouse_WriteReplyOrBadReply_ok);
   assert(reply.ok.kind == henhouse_WriteReply_confirmed);
+}
+
+// Checks a write's reply, and that its settings come from `address` up. Returns the next address.
+static int send_write(const henhouse_WriteRequest *request, int address, int step) {
+  confirm(request);
 
   henhouse_NewValueList settings = henhouse_WriteRequest_settings(request);
   for (size_t i = 0; i < settings.size; i++, address += step) {
@@ -330,26 +335,93 @@ static void check_full_write(int limit, int width, int step, size_t expected_req
   henhouse_drop_RequestList(&polls.ok);
 }
 
-// Checks random frames of every size against a write of two registers at address 258. Many are
-// within a byte of its confirmation.
-static void *check_write_noise(void *request) {
-  const uint8_t confirmation[] = {247, 16, 1, 2, 0, 2};
+// Makes every bit of every holding register a writable flag, and switches those in `named` in a
+// scrambled order. A flag is named for its number, which gives its address and bit.
+static void check_full_switch(uint16_t named) {
+  enum { FLAGS = 16 * ADDRESSES };
+  static uint16_t asked[ADDRESSES], before[ADDRESSES];
+  char (*names)[NAME_SIZE] = calloc(FLAGS, NAME_SIZE);
+  henhouse_Change *changes = calloc(FLAGS, sizeof *changes);
+  henhouse_Reading *readings = calloc(FLAGS, sizeof *readings);
+  assert(names && changes && readings);
+
+  controller.max_write_registers = 1;
+  for (int address = 0; address < ADDRESSES; address++) {
+    asked[address] = rand();
+    before[address] = controller.registers[HOLDING][address] = rand();
+    controller.is_forbidden[HOLDING][address] = false;
+  }
+
+  size_t count = 0;
+  for (size_t i = 0; i < FLAGS; i++) {
+    int number = i * 40503 % FLAGS, address = number / 16, bit = number % 16;
+    henhouse_Text name = {names[i], snprintf(names[i], NAME_SIZE, "%x", number), 0};
+    readings[i] = (henhouse_Reading){name, henhouse_Bank_holding, address,
+                                     .writable = BETWEEN(0, 1), .format = FLAG(.bit = bit)};
+    if (named >> bit & 1) changes[count++] = (henhouse_Change){name, asked[address] >> bit & 1};
+  }
+
+  henhouse_RegisterMap map = {
+      .unit = 247,
+      .max_registers = 125,
+      .max_write_registers = 1,
+      .readings = {readings, FLAGS, 0},
+  };
+  henhouse_WriteRequestListOrWriteError plan =
+      henhouse_plan_writes(&map, (henhouse_ChangeSlice){changes, count});
+  assert(plan.kind == henhouse_WriteRequestListOrWriteError_ok && plan.ok.size == ADDRESSES);
+  free(names), free(changes), free(readings);
+
+  for (int address = 0; address < ADDRESSES; address++) {
+    confirm(&plan.ok.data[address]);
+    uint16_t after = controller.registers[HOLDING][address];
+    assert(after == ((asked[address] & named) | (before[address] & ~named)));
+
+    henhouse_NewValueList settings = henhouse_WriteRequest_settings(&plan.ok.data[address]);
+    size_t listed = 0;
+    for (int bit = 0; bit < 16; bit++) {
+      if (!(named >> bit & 1)) continue;
+      assert(listed < settings.size);
+      henhouse_NewValue setting = settings.data[listed++];
+      char name[NAME_SIZE];
+      snprintf(name, sizeof name, "%.*s", SHOW(setting.name));
+      assert(strtol(name, NULL, 16) == 16 * address + bit && setting.value == (after >> bit & 1));
+    }
+    assert(listed == settings.size);
+    henhouse_drop_NewValueList(&settings);
+  }
+
+  henhouse_drop_WriteRequestList(&plan.ok);
+}
+
+// A request, and its confirmation without the checksum.
+typedef struct {
+  const henhouse_WriteRequest *request;
+  uint8_t confirmation[8];
+  size_t size;
+} Awaited;
+
+// Checks random frames of every size against a write. Many are within a byte of its confirmation.
+static void *check_write_noise(void *argument) {
+  const Awaited *awaited = argument;
+  const uint8_t *confirmation = awaited->confirmation;
   uint8_t bytes[300];
   unsigned seed = 1;
   int confirmed = 0;
   for (int round = 0; round < 100000; round++) {
-    size_t size = round % 2 ? 8 : (size_t)round / 2 % sizeof bytes;
+    size_t size = round % 2 ? awaited->size + 2 : (size_t)round / 2 % sizeof bytes;
     for (size_t i = 0; i < size; i++) bytes[i] = rand_r(&seed) >> 8;
-    for (size_t i = 0; i < sizeof confirmation; i++) {
+    for (size_t i = 0; i < awaited->size; i++) {
       if (rand_r(&seed) % 8) bytes[i] = confirmation[i];
     }
     if (size >= 2 && rand_r(&seed) % 8) seal(bytes, size - 2);
 
     bool is_intact = frame_checksum(bytes, size) == 0 && size >= 5 && bytes[0] == 247;
-    bool is_confirmation = is_intact && size == 8 && memcmp(bytes, confirmation, 6) == 0;
-    bool is_refusal = is_intact && size == 5 && bytes[1] == 0x90;
+    bool is_confirmation =
+        is_intact && size == awaited->size + 2 && memcmp(bytes, confirmation, awaited->size) == 0;
+    bool is_refusal = is_intact && size == 5 && bytes[1] == confirmation[1] + 0x80;
     henhouse_WriteReplyOrBadReply reply =
-        henhouse_WriteRequest_check_reply(request, (henhouse_Bytes){bytes, size});
+        henhouse_WriteRequest_check_reply(awaited->request, (henhouse_Bytes){bytes, size});
     assert((reply.kind == henhouse_WriteReplyOrBadReply_ok) == (is_confirmation || is_refusal));
     if (reply.kind != henhouse_WriteReplyOrBadReply_ok) continue;
     assert((reply.ok.kind == henhouse_WriteReply_confirmed) == is_confirmation);
@@ -361,21 +433,28 @@ static void *check_write_noise(void *request) {
 }
 
 static void check_write_noise_on_several_threads(void) {
-  henhouse_Reading alarm = {TEXT("alarm"), henhouse_Bank_holding, 258, .writable = BETWEEN(0, 9),
-                            .format = FLOAT(.scale = DIVIDED_BY(1))};
+  henhouse_Reading readings[] = {
+      {TEXT("alarm"), henhouse_Bank_holding, 258, .writable = BETWEEN(0, 9),
+       .format = FLOAT(.scale = DIVIDED_BY(1))},
+      {TEXT("fan"), henhouse_Bank_holding, 260, .writable = BETWEEN(0, 1), .format = FLAG(.bit = 9)},
+  };
   henhouse_RegisterMap map = {
       .unit = 247,
       .max_registers = 2,
       .max_write_registers = henhouse_max_write_registers,
-      .readings = {&alarm, 1, 0},
+      .readings = {readings, COUNT(readings), 0},
   };
-  henhouse_WriteRequestListOrWriteError plan =
-      henhouse_plan_writes(&map, (henhouse_ChangeSlice)LIST(henhouse_Change, {TEXT("alarm"), 5}));
-  assert(plan.kind == henhouse_WriteRequestListOrWriteError_ok && plan.ok.size == 1);
+  henhouse_ChangeSlice changes = LIST(henhouse_Change, {TEXT("alarm"), 5}, {TEXT("fan"), 1});
+  henhouse_WriteRequestListOrWriteError plan = henhouse_plan_writes(&map, changes);
+  assert(plan.kind == henhouse_WriteRequestListOrWriteError_ok && plan.ok.size == 2);
 
-  pthread_t threads[4];
+  Awaited awaited[] = {
+      {&plan.ok.data[0], {247, 16, 1, 2, 0, 2}, 6},
+      {&plan.ok.data[1], {247, 22, 1, 4, 0xfd, 0xff, 2, 0}, 8},
+  };
+  pthread_t threads[8];
   for (size_t i = 0; i < COUNT(threads); i++) {
-    if (pthread_create(&threads[i], NULL, check_write_noise, &plan.ok.data[0]) != 0) abort();
+    if (pthread_create(&threads[i], NULL, check_write_noise, &awaited[i % 2]) != 0) abort();
   }
   for (size_t i = 0; i < COUNT(threads); i++) pthread_join(threads[i], NULL);
   henhouse_drop_WriteRequestList(&plan.ok);
@@ -395,5 +474,7 @@ int main(void) {
   check_full_write(123, 1, 2, ADDRESSES / 2);
   check_full_write(123, 1, 1, (ADDRESSES + 122) / 123);
   check_full_write(123, 2, 2, (ADDRESSES + 121) / 122);
+  check_full_switch(0x8109);
+  check_full_switch(0xffff);
   return EXIT_SUCCESS;
 }
