@@ -343,7 +343,7 @@ pub spec fn Format.stores(self, words: [u16], number: F64) -> Bool {
       long_word(words[0], words[1], float.word_order) == nearest_single(number, float.scale).bits()
     }
     :flag(flag) => {
-      @is_sound()
+      0 <= flag.bit <= 15
         and if number == 1.0 { words[0] == 1 << flag.bit } else { number == 0.0 and words[0] == 0 }
     }
     :text(_) => false

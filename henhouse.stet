@@ -11,7 +11,7 @@ import ./register_map { AddressRange, BadMap, Reading, RegisterMap }
 import ./request { Request, holds, registers_of }
 import ./rtu { Bank, Query, Write }
 import ./setting { Accepted, Fault, accept, can_take, refuses }
-import ./write_request { WriteRequest, is_run, is_set }
+import ./write_request { WriteRequest, agrees, is_run, is_set }
 
 // Each case but the first has the name of a wanted reading.
 pub type PlanError =

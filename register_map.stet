@@ -137,6 +137,34 @@ fn RegisterMap.check_settings(self) fails BadMap {
       }
     }
 
+    invariant every place, owner in bit_owners {
+      owner < at
+        and @readings[owner].is_set_at(place.0)
+        and @readings[owner].format is :flag(flag)
+        and flag.bit == place.1
+    }
+
+    invariant every i in 0..at {
+      if @readings[i].writable is not none and @readings[i].format is :flag(flag) {
+        bit_owners.has((@readings[i].address, flag.bit))
+      }
+    }
+
+    // A register that holds a number has no other setting.
+    invariant every address, owner in owners {
+      every i in 0..at {
+        if @readings[i].is_set_at(address) and not @readings[i].is_flag() { owner == i }
+      }
+    }
+
+    invariant every j in 0..at {
+      every i in 0..j { not are_overlapping_settings(@readings[i], @readings[j]) }
+    }
+
+    invariant every i in 0..at {
+      if @readings[i].writable is not none { 1 <= @max_write_registers <= 123 }
+    }
+
     range = reading.writable else continue
     if reading.bank is :input or reading.format is :text(_) {
       fail :cannot_be_writable(reading.name)

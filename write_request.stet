@@ -52,6 +52,11 @@ spec fn switches(masks: Masks, flags: [Accepted]) -> Bool {
   }
 }
 
+// Whether the word has each of these flags on or off as it was asked for.
+pub spec fn agrees(flags: [Accepted], word: u16) -> Bool {
+  every each in flags { is_set(word, each.bit()) == (each.number == 1.0) }
+}
+
 pub spec fn is_set(word: u16, bit: Int) -> Bool { 0 <= bit <= 15 and (word >> bit) & 1 == 1 }
 
 // A setting's name, with the value that a poll will return once it's written. A flag's is 1 for on
@@ -94,7 +99,9 @@ fn masks_for(flags: [Accepted]) -> Masks {
   claim switches(result, flags)
 
   var masks = Masks { and_mask: 0xffff, or_mask: 0 }
-  for each in flags {
+  for at, each in flags {
+    invariant switches(masks, flags[..at])
+
     masks.and_mask &= ~(u16(1) << each.bit())
     masks.or_mask |= each.words[0]
   }
@@ -151,4 +158,13 @@ pub proof fn damage_is_caught(request: WriteRequest, reply: [u8], damaged: [u8],
   claim if request.check_reply(reply) succeeds { request.check_reply(damaged) fails :bad_checksum }
 
   if rtu.is_intact(reply) { rtu.damage_shows(reply, damaged, at) }
+}
+
+pub proof fn leaves_what_agrees(masks: Masks, flags: [Accepted], word: u16) {
+  require is_run(flags), flags[0].is_flag(), switches(masks, flags)
+  claim masks.can_leave(word) == agrees(flags, word)
+
+  prove masks.can_leave(word) == every bit in 0..16 {
+    is_set(masks.and_mask, bit) or is_set(word, bit) == is_set(masks.or_mask, bit)
+  } by bits
 }

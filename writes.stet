@@ -81,10 +81,18 @@ export fn plan_writes(map: RegisterMap, changes: [Change]) -> List<WriteRequest>
     are_ascending(result) and are_full(result, map.max_write_registers)
   }
 
+  // No flag's register can be left holding one of its missing-value codes.
+  claim if succeeds {
+    every request in result {
+      every each in request.accepted { not may_be_absent(request, each) }
+    }
+  }
+
   map.check() catch problem { fail :bad_map(problem) }
   accepted = accept_all(map, changes).sorted_by(each => (each.start(), each.bit()))
   check_reach(map, accepted)
   requests = group(map, accepted)
+  proof codes_are_judged_as_asked(map, changes, requests)
   check_codes(requests)
   requests
 }
@@ -271,8 +279,24 @@ fn group(map: RegisterMap, accepted: [Accepted]) -> List<WriteRequest> {
 // Checks that no flag could poll as absent once it's switched. Its codes are values of the whole
 // register, whose other bits could be anything.
 fn check_codes(requests: [WriteRequest]) fails WriteError {
+  claim succeeds == every request in requests {
+    every each in request.accepted { not may_be_absent(request, each) }
+  }
+
+  claim if fails {
+    fails :bad_change(bad) and bad.fault is :missing_code and any request in requests {
+      any each in request.accepted {
+        each.setting.name == bad.name and may_be_absent(request, each)
+      }
+    }
+  }
+
   for request in requests {
     :masks(masks) = request.write.payload else continue
+    prove every word: u16 { masks.can_leave(word) == agrees(request.accepted, word) } by {
+      write_request.leaves_what_agrees(masks, request.accepted, word)
+    }
+
     for each in request.accepted {
       if each.setting.format is :flag(flag)
           and flag.missing.any(code => masks.can_leave(u16.wrap(code))) {
@@ -311,6 +335,12 @@ spec fn is_as_asked(map: RegisterMap, changes: [Change], address: Int, word: u16
       }
     }
   }
+}
+
+// The same as `risks_code`, for a flag that's already in a request.
+spec fn may_be_absent(request: WriteRequest, each: Accepted) -> Bool {
+  each.setting.format is :flag(flag)
+    and any code in flag.missing { agrees(request.accepted, u16.wrap(code)) }
 }
 
 spec fn is_at_fault(map: RegisterMap, changes: [Change], bad: BadChange) -> Bool {

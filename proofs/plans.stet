@@ -46,3 +46,31 @@ proof fn run_has_no_gap(run: [Accepted], address: Int, size: Int) {
 
   if address < run[size - 1].start() { run_has_no_gap(run, address, size - 1) }
 }
+
+// All the named flags of a register are in one request, so its codes can be judged from that alone.
+proof fn codes_are_judged_as_asked(map: RegisterMap, changes: [Change], requests: [WriteRequest]) {
+  require map.is_sound(), are_ascending(requests)
+  require every change in changes {
+    any request in requests {
+      any each in request.accepted { makes(each, change) }
+    }
+  }
+
+  require every request in requests {
+    every each in request.accepted { was_asked_for(map, changes, each) }
+  }
+
+  claim every request in requests {
+    every each in request.accepted {
+      may_be_absent(request, each) == risks_code(map, changes, each.setting)
+    }
+  }
+
+  prove every request in requests {
+    if request.accepted[0].is_flag() {
+      every word: u16 {
+        agrees(request.accepted, word) == is_as_asked(map, changes, request.write.start, word)
+      }
+    }
+  }
+}
