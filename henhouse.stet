@@ -9,7 +9,7 @@ part writes, proofs/plans
 
 import ./register_map { AddressRange, BadMap, Reading, RegisterMap }
 import ./request { Request, holds, registers_of }
-import ./rtu { Bank, Query, Write }
+import ./rtu { Bank, Masks, Query, Write }
 import ./setting { Accepted, Fault, accept, can_take, refuses }
 import ./write_request { WriteRequest, agrees, is_run, is_set }
 

@@ -58,6 +58,10 @@ pub fn Masks.can_leave(self, word: u16) -> Bool { (word ^ @or_mask) & ~@and_mask
 
 // How many registers it writes.
 pub fn Payload.count(self) -> Size {
+  // The claims about limits and forbidden addresses rely on this to say how far a write reaches.
+  claim if self is :words(words) { result == words.size }
+  claim if self is :masks(_) { result == 1 }
+
   if self is :words(words) { words.size } else { 1 }
 }
 
@@ -277,6 +281,16 @@ spec fn has_masks(frame: [u8], masks: Masks) -> Bool {
   frame.size == 10
     and frame[4] * 256 + frame[5] == masks.and_mask
     and frame[6] * 256 + frame[7] == masks.or_mask
+}
+
+// What a register holds once a device has made the write, by the standard's formula for masks.
+pub spec fn after_write(write: Write, address: Int, before: u16) -> u16 {
+  match write.payload {
+    :words(words) => words.get(address - write.start) else before
+    :masks(Masks { and_mask, or_mask }) => {
+      if address == write.start { (before & and_mask) | (or_mask & ~and_mask) } else { before }
+    }
+  }
 }
 
 pub spec fn is_confirmation(write: Write, reply: [u8]) -> Bool {

@@ -131,7 +131,84 @@ pub proof fn nothing_else_changes(map: RegisterMap, changes: [Change], at: Int, 
   }
 }
 
-// If a poll's reply has the registers that a write sent, then a setting that's in both is a
+// Whatever a register held, a bit of it changes only if it's a flag that the caller named, or part
+// of a number that the caller named.
+pub proof fn no_other_bit_changes(
+  map: RegisterMap,
+  changes: [Change],
+  at: Int,
+  address: Int,
+  before: u16,
+  bit: Int,
+) {
+  claim if plan_writes(map, changes) returns requests
+      and requests.get(at) is some(request)
+      and is_set(rtu.after_write(request.write, address, before), bit) != is_set(before, bit) {
+    any reading in map.readings {
+      reading.is_setting()
+        and reading.address <= address < reading.address + reading.format.registers()
+        and (if reading.format is :flag(flag) { flag.bit == bit })
+        and any change in changes { change.name == reading.name }
+    }
+  }
+
+  if plan_writes(map, changes) returns requests and requests.get(at) is some(request) {
+    match request.write.payload {
+      :words(words) => if request.write.start <= address < request.write.start + words.size {
+        run_has_no_gap(request.accepted, address, request.accepted.size)
+      }
+      :masks(masks) => masks_pick_bits(masks, before, bit)
+    }
+  }
+}
+
+// Whatever its register held before, a flag that's been switched polls as the caller asked and was
+// told, and never as absent.
+pub proof fn flag_polls_as_told(
+  map: RegisterMap,
+  changes: [Change],
+  at: Int,
+  i: Int,
+  before: u16,
+  poll: Request,
+  j: Size,
+  reply: [u8],
+) {
+  require j < poll.readings.size,
+    poll.readings[j].format is :flag(_),
+    rtu.is_answer(poll.query, reply)
+
+  spec flag = poll.readings[j]
+  claim if plan_writes(map, changes) returns requests
+      and requests.get(at) is some(request)
+      and request.accepted.get(i) is some(each)
+      and identical(each.setting, flag)
+      and reply.be16(3 + 2 * (flag.address - poll.query.start))
+        == rtu.after_write(request.write, flag.address, before) {
+    poll.decode(reply) is :samples(samples)
+      and samples[j].name == request.settings()[i].name
+      and samples[j].value is :flag(is_on)
+      and identical(request.settings()[i].value, if is_on { 1.0 } else { 0.0 })
+      and every change in changes {
+        if change.name == flag.name {
+          change.number == if is_on { 1.0 } else { 0.0 }
+        }
+      }
+  }
+
+  if plan_writes(map, changes) returns requests
+      and requests.get(at) is some(request)
+      and request.accepted.get(i) is some(each)
+      and identical(each.setting, flag)
+      and reply.be16(3 + 2 * (flag.address - poll.query.start))
+        == rtu.after_write(request.write, flag.address, before) {
+    word = rtu.after_write(request.write, flag.address, before)
+    prove registers_of(flag, poll.query, reply) == [word]
+    switched_flag_reads_back(request, i, before)
+  }
+}
+
+// If a poll's reply has the registers that a write sent, then a number that's in both is a
 // measurement, and the very one that the caller was told.
 pub proof fn polls_as_told(request: WriteRequest, i: Size, poll: Request, j: Size, reply: [u8]) {
   require i < request.accepted.size, j < poll.readings.size

@@ -74,3 +74,25 @@ proof fn codes_are_judged_as_asked(map: RegisterMap, changes: [Change], requests
     }
   }
 }
+
+proof fn masks_pick_bits(masks: Masks, before: u16, bit: Int) {
+  claim is_set((before & masks.and_mask) | (masks.or_mask & ~masks.and_mask), bit)
+    == is_set(if is_set(masks.and_mask, bit) { before } else { masks.or_mask }, bit)
+}
+
+proof fn switched_flag_reads_back(request: WriteRequest, i: Int, before: u16) {
+  require 0 <= i < request.accepted.size, request.accepted[i].is_flag()
+
+  spec each = request.accepted[i]
+  spec word = rtu.after_write(request.write, each.start(), before)
+
+  require not may_be_absent(request, each)
+
+  claim not each.setting.format.says_absent([word])
+  claim each.setting.format.says([word], :flag(each.number == 1.0))
+
+  if request.write.payload is :masks(masks) {
+    prove masks.can_leave(word)
+    write_request.leaves_what_agrees(masks, request.accepted, word)
+  }
+}
