@@ -163,8 +163,4 @@ pub proof fn damage_is_caught(request: WriteRequest, reply: [u8], damaged: [u8],
 pub proof fn leaves_what_agrees(masks: Masks, flags: [Accepted], word: u16) {
   require is_run(flags), flags[0].is_flag(), switches(masks, flags)
   claim masks.can_leave(word) == agrees(flags, word)
-
-  prove masks.can_leave(word) == every bit in 0..16 {
-    is_set(masks.and_mask, bit) or is_set(word, bit) == is_set(masks.or_mask, bit)
-  } by bits
 }

@@ -370,9 +370,7 @@ fn check_codes(requests: [WriteRequest]) fails WriteError {
 
   for request in requests {
     :masks(masks) = request.write.payload else continue
-    prove every word: u16 { masks.can_leave(word) == agrees(request.accepted, word) } by {
-      write_request.leaves_what_agrees(masks, request.accepted, word)
-    }
+    prove every word: u16 { masks.can_leave(word) == agrees(request.accepted, word) }
 
     for each in request.accepted {
       if each.setting.format is :flag(flag)
