@@ -1,5 +1,5 @@
 # Henhouse Register Messages
-A library for C that turns named readings into the fewest Modbus RTU requests, and decodes the replies into scaled values, flags and text, or the device's refusal. It also changes settings by name, from the same map. Your program keeps the serial port and the schedule.
+A library for C that turns named readings into the fewest Modbus RTU requests, and decodes the replies into scaled values, flags and text, or the device's refusal. It also changes settings and switches flags by name, from the same map. Your program keeps the serial port and the schedule.
 
 ## Build it, and try it
 ```sh
@@ -36,7 +36,7 @@ hosts/c/poll.c polls a pretend controller, and is the place to start from. dist/
 **If your adapter echoes what you send, drop those eight bytes.** A whole echo is rejected. But for a few requests of one register, the first `reply_size` bytes of the echo are a valid reply, and would give a false value.
 
 ## Changing settings
-A setting is an integer or a float in the holding registers that has a `writable` range, in the units that a poll returns. A map that has one also needs `max_write_registers`. This uses the shorthand in hosts/c/literals.h, and your own `send_and_receive`:
+A setting is an integer, a float or a flag in the holding registers that has a `writable` range, in the units that a poll returns. A map that has one also needs `max_write_registers`. This uses the shorthand in hosts/c/literals.h, and your own `send_and_receive`:
 ```c
 henhouse_Reading target = {
     TEXT("target"), henhouse_Bank_holding, 10, .writable = BETWEEN(15, 32),
@@ -86,6 +86,27 @@ request 11 10 00 0c 00 02 04 e2 40 00 01 51 56
 
 **An adapter's echo of function 6 is the same bytes as its confirmation.** That's the write of one register, and its echo would confirm it with no device on the line. So drop the echo, which is as long as the frame. Do that for longer writes too, since for a few the first eight bytes are a valid confirmation. Discard late bytes as well: a confirmation of function 16 has no values in it, and fits any write of the same registers.
 
+## Switching flags
+A flag with a `writable` range is a setting too, and takes 1 for on and 0 for off. Any other number fails, and isn't rounded. Writable flags may share a register if their bits differ.
+```c
+henhouse_Reading lights = {
+    TEXT("lights"), henhouse_Bank_holding, 17, .writable = BETWEEN(0, 1), .format = FLAG(.bit = 0)};
+henhouse_Change change = {TEXT("lights"), 1};  // 11 16 00 11 ff fe 00 01 9b 2d
+```
+Plan it, send it and check its reply as above. The flags that you name in one register share one request of function 22, the mask write, which leaves the register's other bits as they were. Its confirmation has 10 bytes, where a number's has 8.
+```sh
+dist/set feeder 1 lights 0
+```
+```text
+request 11 16 00 11 ff f6 00 08 da e9
+  lights: 0
+  feeder: 1
+```
+
+**An adapter's echo of function 22 is the same bytes as its confirmation too.** Drop those ten bytes, or the flag will seem to be switched with no device on the line.
+
+**A flag isn't switched if it could then poll as `absent`.** Its `missing` codes are values of the whole register, whose other bits could be anything. So with the code 0xFFFF, turning it on fails as `missing_code`, unless the same call turns off another flag of that register. NOTES.md has a way around that.
+
 ## For any call
 A map that leaves out `writable` and `max_write_registers` has no settings. `-Wextra` warns of that if it gives all its other fields by position, so name them, as the callers here do.
 
@@ -109,20 +130,22 @@ Names have to be UTF-8, and each enum has to be one of its constants. That's che
 
 **Of a plan to write:**
 - Every register that's written belongs to a setting that you named. Each of those is written whole, in one request, and no register is written twice.
+- Whatever a register held, a bit of it changes only if it's a flag that you named, or part of a number that you named.
 - No number outside a setting's range is accepted, nor a NaN or an infinity. An integer's value is still in the range once it's rounded.
-- A setting's registers hold your number, unscaled and rounded as NOTES.md says, with the right sign and word order. If a poll's reply has those registers, the setting comes back as exactly the value that you were told, and never as `absent`.
-- No request exceeds the write limit or touches a forbidden address. Its bytes have the unit, function, address, count and registers that were planned, and their checksum.
-- Requests and their settings are in order of address. A request ends only at a gap, or where the next setting wouldn't fit.
+- An integer's or a float's registers hold your number, unscaled and rounded as NOTES.md says, with the right sign and word order. If a poll's reply has those registers, the setting comes back as exactly the value that you were told, and never as `absent`.
+- A flag takes only 1 or 0. The AND mask has a 0 at just the named bits, and the OR mask a 1 at just those to turn on. Whatever the register held, if a poll's reply has what the masks made of it, the flag comes back as you asked and were told, and never as `absent`.
+- No request exceeds the write limit or touches a forbidden address. Its bytes have the unit, function, address, and count and registers or masks that were planned, and their checksum.
+- Requests and their settings are in order of address. A request of numbers ends only at a gap or a flag, or where the next number wouldn't fit. The named flags of a register have one request to themselves, from the lowest bit up.
 - Planning fails exactly if the map has a mistake, or a change has one of the faults in NOTES.md. What a failure blames really has that problem.
 
 **Of a reply to a write:**
-- It's a confirmation exactly if its size, checksum, unit, function, address, and count or value fit the request. A refusal gives its code, and is never taken for a confirmation.
+- It's a confirmation exactly if its size, checksum, unit, function, address, and count, value or masks fit the request. A refusal gives its code, and is never taken for a confirmation.
 - Any other reply fails for the first thing that's wrong with it, in the same order as for a poll, and then as `wrong_confirmation`. If any one byte of a good reply is changed, it fails as `bad_checksum`.
 
 **Of them all:** no map, number or reply can make the library overflow, index out of range or panic, apart from the aborts above. `plan`, `plan_writes`, `decode` and `check_reply` always finish.
 
 ## Where the proofs stop
-- They take the map as given. A wrong address or an unlisted missing-value code gives a wrong value. They also take it that a device keeps what it confirms, and only a poll shows that it did.
+- They take the map as given. A wrong address or an unlisted missing-value code gives a wrong value. They also take it that a device keeps what it confirms, and applies masks as the standard says. Only a poll shows that it did.
 - Damage to two or more bytes can leave a 16-bit checksum sound, as about 1 in 65,536 random garblings do. Such a reply is accepted if the rest of it fits, and so are the late replies and cut echoes described above.
 - A scale is worked out in doubles, and the proof is of that formula. It doesn't bound the rounding. An integer reading can lose digits before the division if a number in the formula passes 2^53. The same goes for undoing a scale, so nothing proves how near a setting's value is to your number. A float's value can be outside its range: 25.1 is held as 25.100000381469727.
 - They end at the Stet functions, and assume the claims of Stet's standard library. Names and enums from C are checked at run time, as above.
@@ -133,6 +156,6 @@ Names have to be UTF-8, and each enum has to be one of its constants. That's che
 - The words of every message, including the name of each exception code.
 - That a count of tenths is the same double as the decimal that a person would write.
 - That a value polled from a 16-bit integer is written back as the same register.
-- The C interface and the callers. hosts/c/checks.c decodes noise on several threads, tries every length of the longest reply, and plans and polls every bit of every register in both banks. Those two million readings take about 10 seconds and 1 GB. It also writes every holding register, and polls them back.
+- The C interface and the callers. hosts/c/checks.c decodes noise on several threads, tries every length of the longest reply, and plans and polls every bit of every register in both banks. Those two million readings take about 10 seconds and 1 GB. It also writes every holding register and polls them back, and switches every bit of them.
 
 No real controller has been tried.
