@@ -81,7 +81,7 @@ export fn plan_writes(map: RegisterMap, changes: [Change]) -> List<WriteRequest>
     are_ascending(result) and are_full(result, map.max_write_registers)
   }
 
-  // No flag's register can be left holding one of its missing-value codes.
+  // No named flag's register can be left holding one of that flag's missing-value codes.
   claim if succeeds {
     every request in result {
       every each in request.accepted { not may_be_absent(request, each) }

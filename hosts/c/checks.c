@@ -436,7 +436,8 @@ static void check_write_noise_on_several_threads(void) {
   henhouse_Reading readings[] = {
       {TEXT("alarm"), henhouse_Bank_holding, 258, .writable = BETWEEN(0, 9),
        .format = FLOAT(.scale = DIVIDED_BY(1))},
-      {TEXT("fan"), henhouse_Bank_holding, 260, .writable = BETWEEN(0, 1), .format = FLAG(.bit = 9)},
+      {TEXT("fan"), henhouse_Bank_holding, 260, .writable = BETWEEN(0, 1),
+       .format = FLAG(.bit = 9)},
   };
   henhouse_RegisterMap map = {
       .unit = 247,

@@ -21,8 +21,10 @@ static henhouse_Reading readings[] = {
                        .scale = DIVIDED_BY(100))},
     {TEXT("ammonia_alarm"), henhouse_Bank_holding, 15, .writable = BETWEEN(5, 25.1),
      .format = FLOAT(.scale = DIVIDED_BY(1))},
-    {TEXT("lights"), henhouse_Bank_holding, 17, .writable = BETWEEN(0, 1), .format = FLAG(.bit = 0)},
-    {TEXT("feeder"), henhouse_Bank_holding, 17, .writable = BETWEEN(0, 1), .format = FLAG(.bit = 3)},
+    {TEXT("lights"), henhouse_Bank_holding, 17, .writable = BETWEEN(0, 1),
+     .format = FLAG(.bit = 0)},
+    {TEXT("feeder"), henhouse_Bank_holding, 17, .writable = BETWEEN(0, 1),
+     .format = FLAG(.bit = 3)},
     {TEXT("flock_age"), henhouse_Bank_holding, 50,
      .format = INTEGER(.encoding = henhouse_Encoding_uint16, .scale = DIVIDED_BY(1))},
 };
