@@ -33,7 +33,7 @@ hosts/c/poll.c polls a pretend controller, and is the place to start from. dist/
 
 **Discard late bytes before you send a request.** A Modbus RTU reply doesn't say which addresses it's from, so nothing can tell it from the reply to another request of the same unit, bank and size. A late refusal fits any request of the same unit and bank.
 
-**If your adapter echoes what you send, drop those eight bytes.** A whole echo is rejected. But for a few requests of one register, the first `reply_size` bytes of the echo are a valid reply, and would give a false value.
+**If your adapter echoes what you send, drop those eight bytes.** Just those eight are rejected. But for some requests, the echo is a valid reply once it's cut to `reply_size` bytes, or has a stray byte after it, and would give a false value.
 
 ## Changing settings
 A setting is an integer, a float or a flag in the holding registers that has a `writable` range, in the units that a poll returns. A map that has one also needs `max_write_registers`. This uses the shorthand in hosts/c/literals.h, and your own `send_and_receive`:
@@ -82,7 +82,7 @@ request 11 10 00 0c 00 02 04 e2 40 00 01 51 56
   ration: 1234.56
 ```
 
-**Requests succeed or fail one by one.** If the device confirms one and refuses the next, the first stays written. After a bad reply, or none, the write may or may not have been made, so poll the setting.
+**Requests succeed or fail one by one.** If the device confirms one and refuses the next, the first stays written. After a bad reply, or none, the write may or may not have been made, so poll the setting. The same goes for a refusal with code 4 (device failure), 5 (acknowledge) or 11 (no answer behind a gateway).
 
 **An adapter's echo of function 6 is the same bytes as its confirmation.** That's the write of one register, and its echo would confirm it with no device on the line. So drop the echo, which is as long as the frame. Do that for longer writes too, since for a few the first eight bytes are a valid confirmation. Discard late bytes as well: a confirmation of function 16 has no values in it, and fits any write of the same registers.
 
@@ -105,7 +105,7 @@ request 11 16 00 11 ff f6 00 08 da e9
 
 **An adapter's echo of function 22 is the same bytes as its confirmation too.** Drop those ten bytes, or the flag will seem to be switched with no device on the line.
 
-**A flag isn't switched if it could then poll as `absent`.** Its `missing` codes are values of the whole register, whose other bits could be anything. So with the code 0xFFFF, turning it on fails as `missing_code`, unless the same call turns off another flag of that register. NOTES.md has a way around that.
+**A flag isn't switched if it could then poll as `absent`.** Its `missing` codes are values of the whole register, whose other bits could be anything. So with the code 0xFFFF, turning it on fails as `missing_code`, unless the same call turns off another flag of that register. With 0x8000, it's turning off bits 0 to 14 that fails. NOTES.md has a way around that.
 
 ## For any call
 A map that leaves out `writable` and `max_write_registers` has no settings. `-Wextra` warns of that if it gives all its other fields by position, so name them, as the callers here do.
@@ -125,28 +125,31 @@ Names have to be UTF-8, and each enum has to be one of its constants. That's che
 - A reply that isn't accepted fails for the first thing that's wrong with it: under five bytes, its checksum, its unit, its function or its size.
 - Accepted data has exactly `reply_size` bytes, which is never over 256, and a refusal has `refusal_size`.
 - The checksum is the 16-bit CRC with the polynomial 0xA001 and the start 0xFFFF. If any one byte of a good reply is changed, the reply fails as `bad_checksum`.
-- A reading is `absent` exactly if its registers in the reply hold one of its missing-value codes, so such a code is never a measurement or a flag.
+- A reading is `absent` exactly if its registers in the reply hold one of its own missing-value codes, or it's a float and they hold a NaN or an infinity.
 - Otherwise it has the value in the table above: the right kind, sign, word order and scale, the right bit, or the right text. A measurement is never a NaN or an infinity.
 
 **Of a plan to write:**
 - Every register that's written belongs to a setting that you named. Each of those is written whole, in one request, and no register is written twice.
-- Whatever a register held, a bit of it changes only if it's a flag that you named, or part of a number that you named.
+- A bit changes only if it's a flag that you named, or part of a number that you named.
 - No number outside a setting's range is accepted, nor a NaN or an infinity. An integer's value is still in the range once it's rounded.
 - An integer's or a float's registers hold your number, unscaled and rounded as NOTES.md says, with the right sign and word order. If a poll's reply has those registers, the setting comes back as exactly the value that you were told, and never as `absent`.
-- A flag takes only 1 or 0. The AND mask has a 0 at just the named bits, and the OR mask a 1 at just those to turn on. Whatever the register held, if a poll's reply has what the masks made of it, the flag comes back as you asked and were told, and never as `absent`.
-- No request exceeds the write limit or touches a forbidden address. Its bytes have the unit, function, address, and count and registers or masks that were planned, and their checksum.
+- A flag takes only 1 or 0. The AND mask has a 0 at just the named bits, and the OR mask a 1 at just those to turn on.
+- Once the masks are applied, each flag that you named polls as you asked, and never as `absent`, whatever its register held before.
+- No request exceeds the write limit or touches a forbidden address. Its bytes have the unit, function, address and contents that were planned, and their checksum.
 - Requests and their settings are in order of address. A request of numbers ends only at a gap or a flag, or where the next number wouldn't fit. The named flags of a register have one request to themselves, from the lowest bit up.
 - Planning fails exactly if the map has a mistake, or a change has one of the faults in NOTES.md. What a failure blames really has that problem.
 
 **Of a reply to a write:**
-- It's a confirmation exactly if its size, checksum, unit, function, address, and count, value or masks fit the request. A refusal gives its code, and is never taken for a confirmation.
+- It's a confirmation exactly if its size, checksum, unit, function and address fit the request, and it repeats the request's value (function 6), count (16) or masks (22). A refusal gives its code, and is never taken for a confirmation.
 - Any other reply fails for the first thing that's wrong with it, in the same order as for a poll, and then as `wrong_confirmation`. If any one byte of a good reply is changed, it fails as `bad_checksum`.
 
 **Of them all:** no map, number or reply can make the library overflow, index out of range or panic, apart from the aborts above. `plan`, `plan_writes`, `decode` and `check_reply` always finish.
 
 ## Where the proofs stop
-- They take the map as given. A wrong address or an unlisted missing-value code gives a wrong value. They also take it that a device keeps what it confirms, and applies masks as the standard says. Only a poll shows that it did.
-- Damage to two or more bytes can leave a 16-bit checksum sound, as about 1 in 65,536 random garblings do. Such a reply is accepted if the rest of it fits, and so are the late replies and cut echoes described above.
+- They take the map as given. A wrong address or an unlisted missing-value code gives a wrong value.
+- A missing-value code counts only for the reading that lists it, so a flag with no codes is never `absent`, even if its status word is. A write can also make a reading that you didn't name `absent`, if it shares the register.
+- They take it that a device keeps what it confirms, and applies masks as the standard says. They don't show that a refused write wasn't made. Only a poll tells you.
+- Damage to two or more bytes can leave a 16-bit checksum sound, as about 1 in 65,536 random garblings do. Such a reply is accepted if the rest of it fits, and so are the late replies and echoes described above.
 - A scale is worked out in doubles, and the proof is of that formula. It doesn't bound the rounding. An integer reading can lose digits before the division if a number in the formula passes 2^53. The same goes for undoing a scale, so nothing proves how near a setting's value is to your number. A float's value can be outside its range: 25.1 is held as 25.100000381469727.
 - They end at the Stet functions, and assume the claims of Stet's standard library. Names and enums from C are checked at run time, as above.
 - They say nothing of time or memory.
