@@ -27,3 +27,36 @@ while read -r command; do
     expect_refused -D$fraction hosts/c/fractions.c
   done
 done < $out/commands.txt
+
+# Each whole number of each format. They all build with 2 for N, so only the fraction is refused.
+cat > $out/formats.txt <<'END'
+INTEGER(.scale = {.multiplier = N, .divisor = 1})
+INTEGER(.scale = {.multiplier = 1, .offset = N, .divisor = 1})
+INTEGER(.scale = DIVIDED_BY(N))
+INTEGER(.scale = DIVIDED_BY(1), .missing = LIST(int64_t, N))
+FLOAT(.scale = {.multiplier = N, .divisor = 1})
+FLOAT(.scale = {.multiplier = 1, .offset = N, .divisor = 1})
+FLOAT(.scale = DIVIDED_BY(N))
+FLAG(.missing = LIST(int64_t, 7, N, 9))
+FLAG(.bit = N)
+CHARACTERS(.registers = N)
+{.kind = henhouse_Format_integer, .integer = {.scale = {N, 0, 1}}}
+{.kind = henhouse_Format_flag, .flag = {.missing = {(int64_t[]){N}, 1, 0}}}
+END
+
+cat > $out/format.c <<'END'
+#include "henhouse.h"
+#include "literals.h"
+
+void use(henhouse_Format format);
+void describe(double variable) { use((henhouse_Format)FORMAT); }
+END
+
+while read -r command; do
+  while read -r format; do
+    compile -c -o $out/format.o "-DFORMAT=$format" -DN=2 $out/format.c
+    for fraction in 2.5 -0.5 0.1f 1e-9 65535.000001 5.0/2 variable; do
+      expect_refused "-DFORMAT=$format" -DN=$fraction $out/format.c
+    done
+  done < $out/formats.txt
+done < $out/commands.txt
