@@ -15,6 +15,7 @@
 9. No write splits a value, and only an undamaged reply that fits a write confirms it.
 10. Switching a flag leaves the other bits of its register as they were.
 11. Only an undamaged reply with the same address and masks confirms that a flag was switched.
+12. Built as the README says, a map is refused if it has a fraction in a multiplier, an offset or a divisor, or in an integer's or a flag's code.
 
 ## Other rules
 ### The map

@@ -4,7 +4,7 @@ A library for C that turns named readings into the fewest Modbus RTU requests, a
 ## Build it, and try it
 ```sh
 stet release henhouse.stet --lib c -o dist/c
-cc -O2 -iquote dist/c hosts/c/poll.c dist/c/henhouse_rt.c dist/c/libhenhouse.a -pthread -o dist/poll
+cc -O2 -Werror=float-conversion -iquote dist/c hosts/c/poll.c dist/c/henhouse_rt.c dist/c/libhenhouse.a -pthread -o dist/poll
 dist/poll house_temperature outside_temperature fan_running feed_used_kg
 ```
 ```text
@@ -15,7 +15,7 @@ request 11 04 00 00 00 08 f3 5c
 request 11 04 00 0c 00 02 b3 58
   feed_used_kg: 1234.56
 ```
-hosts/c/poll.c polls a pretend controller, and is the place to start from. dist/c/henhouse.h documents each type and function.
+hosts/c/poll.c polls a pretend controller, and is the place to start from. dist/c/henhouse.h documents each type and function. Keep `-Werror=float-conversion` on any file that has a map, or C drops its fractions without a word.
 
 ## Polling
 1. Describe the device in a `henhouse_RegisterMap`: its unit, the most registers that it sends at once, its forbidden ranges and its readings. Addresses are as they're sent, from 0.
@@ -34,6 +34,24 @@ hosts/c/poll.c polls a pretend controller, and is the place to start from. dist/
 **Discard late bytes before you send a request.** A Modbus RTU reply doesn't say which addresses it's from, so nothing can tell it from the reply to another request of the same unit, bank and size. A late refusal fits any request of the same unit and bank.
 
 **If your adapter echoes what you send, drop those eight bytes.** Just those eight are rejected. But for some requests, the echo is a valid reply once it's cut to `reply_size` bytes, or has a stray byte after it, and would give a false value.
+
+## Writing scales and codes
+A multiplier, an offset, a divisor, and an integer's or a flag's code are whole numbers. With the commands here, a map that has a fraction in one doesn't compile. These use the shorthand in hosts/c/literals.h:
+
+| For | Write |
+|-|-|
+| raw × 2.5 | `.scale = {.multiplier = 5, .offset = 0, .divisor = 2}` |
+| raw + 0.5 | `.scale = {.multiplier = 2, .offset = 1, .divisor = 2}`, since the offset is divided too |
+| raw / 327.67 | `.scale = {.multiplier = 100, .offset = 0, .divisor = 32767}` |
+| an integer in tenths that shows -999.9 when it's absent | `.missing = LIST(int64_t, -9999)`, since a code is the raw number, before scaling |
+| a float that holds -999.9 when it's absent | `.missing = LIST(float, -999.9f)`. Keep the `f`, or the compiler refuses to round it |
+
+**A float's code is its number, and not its bits.** If a manual gives the code as 0xC61C3C00, write `-9999.0f`. `LIST(float, 0xC61C3C00)` compiles, but is the number 3,323,739,136, so the absent sensor would poll as -9999.
+
+**The guard is the compiler's,** because the library only sees what's left of the number. So it stops at:
+- a file that's compiled without `-Werror=float-conversion`, or with `-w`. `-Wall -Wextra` doesn't include it.
+- a fraction that your own code drops first, as `(int64_t)2.5`, `5 / 2` and `atoi("2.5")` do. If you read a map from a file, check its numbers as you read them.
+- a whole number that's wrong, such as the code -999 on a reading in tenths that shows -999.0, where -9990 is needed.
 
 ## Changing settings
 A setting is an integer, a float or a flag in the holding registers that has a `writable` range, in the units that a poll returns. A map that has one also needs `max_write_registers`. This uses the shorthand in hosts/c/literals.h, and your own `send_and_receive`:
@@ -71,7 +89,7 @@ henhouse_drop_WriteRequestList(&plan.ok);
 ```
 A confirmation has `henhouse_WriteRequest_reply_size` bytes. `henhouse_WriteRequest_settings` gives each of a request's settings with the value that it will really hold, after rounding. NOTES.md has the rules for rounding, and the reasons why a change can fail. hosts/c/set.c is a whole caller:
 ```sh
-cc -O2 -iquote dist/c hosts/c/set.c dist/c/henhouse_rt.c dist/c/libhenhouse.a -pthread -o dist/set
+cc -O2 -Werror=float-conversion -iquote dist/c hosts/c/set.c dist/c/henhouse_rt.c dist/c/libhenhouse.a -pthread -o dist/set
 dist/set ration 1234.56 night_offset -1.25 target 21.25
 ```
 ```text
@@ -159,6 +177,7 @@ Names have to be UTF-8, and each enum has to be one of its constants. That's che
 - The words of every message, including the name of each exception code.
 - That a count of tenths is the same double as the decimal that a person would write.
 - That a value polled from a 16-bit integer is written back as the same register.
+- That the commands here refuse a map with a fraction, which test/fractions.sh tries with gcc.
 - The C interface and the callers. hosts/c/checks.c decodes noise on several threads, tries every length of the longest reply, and plans and polls every bit of every register in both banks. Those two million readings take about 10 seconds and 1 GB. It also writes every holding register and polls them back, and switches every bit of them.
 
 No real controller has been tried.

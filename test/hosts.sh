@@ -6,8 +6,8 @@ out=dist/test
 stet build --lib c henhouse.stet -o $out
 
 compile() {
-  cc -O2 -Wall -Wextra -Werror -iquote $out "hosts/c/$1.c" $out/henhouse_rt.c $out/libhenhouse.a \
-    -pthread -o "$out/$1"
+  cc -O2 -Wall -Wextra -Wfloat-conversion -Werror -iquote $out "hosts/c/$1.c" $out/henhouse_rt.c \
+    $out/libhenhouse.a -pthread -o "$out/$1"
 }
 
 compile poll

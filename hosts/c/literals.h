@@ -1,5 +1,6 @@
 // Shorthand for writing a register map in C. Each leaves `capacity` 0, which tells the library that
-// the memory is the caller's.
+// the memory is the caller's. Compile a map with -Werror=float-conversion, or C drops any fraction
+// in its scales and codes. README.md says how to write those.
 #ifndef LITERALS_H
 #define LITERALS_H
 
