@@ -2,7 +2,8 @@ import codec
 import ./formats { Encoding, Flag, Float, Format, Integer, Order, Scale, Value }
 import ./helpers { answer, confirmation, masked, written }
 import ./register_map { Overlap, ValueRange }
-import ./request { Sample }
+import ./request { Sample, bad_reply_text }
+import ./rtu { BadReply }
 
 fn setting(name: Str, address: Int, format: Format, lowest: F64, highest: F64) -> Reading {
   Reading { name, bank: :holding, address, format, writable: ValueRange { lowest, highest } }
@@ -318,6 +319,38 @@ test "two writable flags on one bit, or one in the input registers, are a mistak
   expect_mistake(same_bit, :shared_bit(Overlap { first: "feeder", second: "lights" }))
   in_input.readings[2].bank = :input
   expect_mistake(in_input, :cannot_be_writable("lights"))
+}
+
+fn reason(request: WriteRequest, hex: Str) -> BadReply {
+  reply = request.check_reply(bytes(hex)) catch problem { return problem }
+  panic("{hex} was taken for {reply}")
+}
+
+test "exceptions 4, 5 and 11 to a write are bad replies, each with its own reason and name" {
+  target = set(house(), [("target", 21.5)])[0]
+  failure = reason(target, "11 86 04 42 66")
+  acknowledge = reason(target, "11 86 05 83 a6")
+  gateway = reason(target, "11 86 0b 02 62")
+  expect failure != acknowledge and acknowledge != gateway and gateway != failure
+  expect bad_reply_text(failure).contains("server device failure")
+  expect bad_reply_text(acknowledge).contains("acknowledge")
+  expect bad_reply_text(gateway).contains("gateway target device failed to respond")
+
+  expect reason(set(house(), [("ration", 1.0)])[0], "11 90 05 8d c6") == acknowledge
+  expect reason(set(flag_house(), [("lights", 1.0)])[0], "11 96 0b 0f a2") == gateway
+}
+
+test "a write's other exceptions are refusals, as are all of a poll's, and damage comes first" {
+  target = set(house(), [("target", 21.5)])[0]
+  expect target.check_reply(bytes("11 86 02 c2 64")) == :refused(2)
+  expect target.check_reply(bytes("11 86 06 c3 a7")) == :refused(6)
+  expect target.check_reply(bytes("11 86 0a c3 a2")) == :refused(10)
+  expect target.check_reply(bytes("11 86 05 83 a7")) fails :bad_checksum
+  expect target.check_reply(bytes("11 90 05 8d c6")) fails :wrong_function
+
+  poll = plan(house(), ["target"])[0]
+  expect poll.decode(bytes("11 83 04 41 36")) == :refused(4)
+  expect poll.decode(bytes("11 83 0b 01 32")) == :refused(11)
 }
 
 // A small device's settings, from the lowest address up. Most of them touch, and most are changed.
