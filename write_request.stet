@@ -144,6 +144,9 @@ export fn WriteRequest.check_reply(self, reply: [u8]) -> WriteReply fails BadRep
     rtu.is_write_refusal(@write, reply) and code == reply[2]
   }
 
+  // The caller trusts any result, so an exception that leaves the write in doubt never gives one.
+  claim if reply.size >= 3 and reply[1] >= 0x80 and reply[2] is 4 | 5 | 11 { fails }
+
   claim if fails problem { problem == rtu.first_problem(@write, reply) }
   claim if succeeds {
     reply.size == if result is :refused(_) { rtu.refusal_size } else { @reply_size() }
