@@ -16,6 +16,7 @@
 10. Switching a flag leaves the other bits of its register as they were.
 11. Only an undamaged reply with the same address and masks confirms that a flag was switched.
 12. Built as the README says, a map is refused if it has a fraction in a multiplier, an offset or a divisor, or in an integer's or a flag's code.
+13. A write answered by exception 4, 5 or 11 is never reported as refused or as confirmed.
 
 ## Other rules
 ### The map
@@ -46,5 +47,5 @@
 ### Replies
 - Keeping late replies and echoes off the line is the daemon's job. Rules 5, 9 and 11 rest on that.
 - A reply has to be exactly one frame, with no echo before it and no stray byte after it. If it has five bytes or more, its checksum is tested first, so one that's cut short usually fails as `bad_checksum`.
-- Any exception code is passed on as a refusal, including those that the standard doesn't name.
-- A bad reply to a write has the same reasons as one to a read, in the same order, and then one more: it confirms another address, count or value. A mask counts as a value.
+- Any exception code is passed on as a refusal, including those that the standard doesn't name, except 4, 5 and 11 to a write.
+- A bad reply to a write has the same reasons as one to a read, in the same order, and then these: it confirms another address, count or value, or it's exception 4, 5 or 11. A mask counts as a value.

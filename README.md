@@ -100,7 +100,7 @@ request 11 10 00 0c 00 02 04 e2 40 00 01 51 56
   ration: 1234.56
 ```
 
-**Requests succeed or fail one by one.** If the device confirms one and refuses the next, the first stays written. After a bad reply, or none, the write may or may not have been made, so poll the setting. The same goes for a refusal with code 4 (device failure), 5 (acknowledge) or 11 (no answer behind a gateway).
+**Requests succeed or fail one by one.** If the device confirms one and refuses the next, the first stays written. After a bad reply, or none, the write may or may not have been made, so poll the setting. Exceptions 4, 5 and 11 don't say that the setting is unchanged, so to a write they're bad replies too: `device_failure`, `acknowledged` and `gateway_timeout`.
 
 **An adapter's echo of function 6 is the same bytes as its confirmation.** That's the write of one register, and its echo would confirm it with no device on the line. So drop the echo, which is as long as the frame. Do that for longer writes too, since for a few the first eight bytes are a valid confirmation. Discard late bytes as well: a confirmation of function 16 has no values in it, and fits any write of the same registers.
 
@@ -159,7 +159,8 @@ Names have to be UTF-8, and each enum has to be one of its constants. That's che
 
 **Of a reply to a write:**
 - It's a confirmation exactly if its size, checksum, unit, function and address fit the request, and it repeats the request's value (function 6), count (16) or masks (22). A refusal gives its code, and is never taken for a confirmation.
-- Any other reply fails for the first thing that's wrong with it, in the same order as for a poll, and then as `wrong_confirmation`. If any one byte of a good reply is changed, it fails as `bad_checksum`.
+- Exception 4, 5 or 11 is never taken for a refusal or a confirmation.
+- A reply that's neither fails for the first thing that's wrong with it, in the same order as for a poll, and then as `wrong_confirmation` or as one of those three exceptions. If any one byte of a good reply is changed, it fails as `bad_checksum`.
 
 **Of them all:** no map, number or reply can make the library overflow, index out of range or panic, apart from the aborts above. `plan`, `plan_writes`, `decode` and `check_reply` always finish.
 

@@ -98,7 +98,7 @@ export fn Request.decode(self, reply: [u8]) -> Reply fails BadReply {
   }
 
   claim if fails :wrong_size { reply[0] == @query.unit and rtu.has_function(@query, reply) }
-  claim never (fails :wrong_confirmation)
+  claim never (fails :wrong_confirmation | :device_failure | :acknowledged | :gateway_timeout)
 
   // The caller waits for this many bytes. With any other number, it would cut short every good
   // reply, or wait for bytes that never come.

@@ -80,4 +80,7 @@ test bad_reply_text {
   :wrong_function     => "the reply is for another function"
   :wrong_size         => "the reply's size doesn't fit the request"
   :wrong_confirmation => "the reply confirms another address, count or value"
+  :device_failure     => "the write may have been made: server device failure"
+  :acknowledged       => "the write may have been made: acknowledge"
+  :gateway_timeout    => "the write may have been made: gateway target device failed to respond"
 }

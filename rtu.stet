@@ -69,9 +69,9 @@ pub fn Write.count(self) -> Size { @payload.count() }
 
 pub type WriteReply =
   | confirmed
-  | refused(u8)  // The device's exception code.
+  | refused(u8)  // The device's exception code, which is never 4, 5 or 11.
 
-// Why some bytes aren't a reply to the request.
+// Why some bytes aren't a reply to the request, or don't say whether a write was made.
 pub type BadReply =
   | too_short
   | bad_checksum
@@ -80,6 +80,10 @@ pub type BadReply =
   | wrong_size
   // It confirms another address, count, value or mask. Only a write gets this.
   | wrong_confirmation
+  // Only a write gets these three exceptions as bad replies, since it may have been made.
+  | device_failure   // Exception 4: the device failed while it was acting.
+  | acknowledged     // Exception 5: the device accepted the write, and is still working on it.
+  | gateway_timeout  // Exception 11: a gateway got no answer from the device.
 
 BadReply is Shown {
   fn text(self) -> Text {
@@ -90,6 +94,9 @@ BadReply is Shown {
       :wrong_function => "the reply is for another function"
       :wrong_size => "the reply's size doesn't fit the request"
       :wrong_confirmation => "the reply confirms another address, count or value"
+      :device_failure => "the write may have been made: server device failure"
+      :acknowledged => "the write may have been made: acknowledge"
+      :gateway_timeout => "the write may have been made: gateway target device failed to respond"
     }
   }
 }
@@ -130,7 +137,7 @@ pub fn Query.read_reply(self, reply: [u8]) -> Answer fails BadReply {
   claim if fails :wrong_unit { reply[0] != @unit }
   claim if fails :wrong_function { reply[0] == @unit and not has_function(self, reply) }
   claim if fails :wrong_size { reply[0] == @unit and has_function(self, reply) }
-  claim never (fails :wrong_confirmation)
+  claim never (fails :wrong_confirmation | :device_failure | :acknowledged | :gateway_timeout)
 
   if check_envelope(reply, @unit, @bank.function) is some(code) { return :refused(code) }
   if reply.size != @reply_size() or reply[2] != 2 * @count { fail :wrong_size }
@@ -175,7 +182,15 @@ pub fn Write.read_reply(self, reply: [u8]) -> WriteReply fails BadReply {
 
   claim if fails problem { problem == first_problem(self, reply) }
 
-  if check_envelope(reply, @unit, @function()) is some(code) { return :refused(code) }
+  if check_envelope(reply, @unit, @function()) is some(code) {
+    match code {
+      4 => fail :device_failure
+      5 => fail :acknowledged
+      11 => fail :gateway_timeout
+      else => return :refused(code)
+    }
+  }
+
   if reply.size != @reply_size() { fail :wrong_size }
 
   fits_payload = match @payload {
@@ -312,6 +327,7 @@ pub spec fn is_write_refusal(write: Write, reply: [u8]) -> Bool {
     and is_intact(reply)
     and reply[0] == write.unit
     and reply[1] == write_function(write) + 0x80
+    and reply[2] is not 4 | 5 | 11
 }
 
 // The first thing that's wrong with a reply that neither confirms nor refuses the write.
@@ -324,7 +340,9 @@ pub spec fn first_problem(write: Write, reply: [u8]) -> BadReply {
     return :wrong_size
   }
 
-  :wrong_confirmation
+  if reply[1] < 0x80 { return :wrong_confirmation }
+  if reply[2] == 4 { return :device_failure }
+  if reply[2] == 5 { :acknowledged } else { :gateway_timeout }
 }
 
 spec fn write_function(write: Write) -> Int {

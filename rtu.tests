@@ -110,11 +110,6 @@ test "every size of write is sent and confirmed, up to the last address" {
   }
 }
 
-test "a refused write gives its code" (code: u8) {
-  expect write_one.read_reply(with_checksum([17, 0x86, code])) == :refused(code)
-  expect write_two.read_reply(with_checksum([17, 0x90, code])) == :refused(code)
-}
-
 test "a bad reply to a write fails for the first thing that's wrong with it" {
   expect write_two.read_reply(with_checksum([18, 6])) fails :too_short
   expect write_two.read_reply([18, 6, 0, 9, 0, 0]) fails :bad_checksum
@@ -166,8 +161,23 @@ test "a mask write's confirmation has to match in every bit of its address and m
   expect mask_write.read_reply(with_checksum(body)) fails :wrong_confirmation
 }
 
+test "an exception to any write is a refusal with its code, unless the write may have been made" {
+  (write, function) = each((write_one, u8(0x86)), (write_two, u8(0x90)), (mask_write, u8(0x96)))
+  for code in 0..=255 {
+    reply = with_checksum([17, function, u8(code)])
+    match code {
+      4 => expect write.read_reply(reply) fails :device_failure
+      5 => expect write.read_reply(reply) fails :acknowledged
+      11 => expect write.read_reply(reply) fails :gateway_timeout
+      else => expect write.read_reply(reply) == :refused(u8(code))
+    }
+
+    expect write.read_reply(with_checksum([18, function, u8(code)])) fails :wrong_unit
+    expect write.read_reply(with_checksum([17, function, u8(code), 0])) fails :wrong_size
+  }
+}
+
 test "any other reply to a mask write is judged as for any write" (code: u8) {
-  expect mask_write.read_reply(with_checksum([17, 0x96, code])) == :refused(code)
   expect mask_write.read_reply(with_checksum([18, 6])) fails :too_short
   expect mask_write.read_reply(mask_write.frame()[..each(5..10)]) fails :bad_checksum
   expect mask_write.read_reply(with_checksum([18, 22, 0, 4, 0, 0xf2, 0, 0x25])) fails :wrong_unit

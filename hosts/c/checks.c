@@ -419,7 +419,8 @@ static void *check_write_noise(void *argument) {
     bool is_intact = frame_checksum(bytes, size) == 0 && size >= 5 && bytes[0] == 247;
     bool is_confirmation =
         is_intact && size == awaited->size + 2 && memcmp(bytes, confirmation, awaited->size) == 0;
-    bool is_refusal = is_intact && size == 5 && bytes[1] == confirmation[1] + 0x80;
+    bool is_refusal = is_intact && size == 5 && bytes[1] == confirmation[1] + 0x80 &&
+                      bytes[2] != 4 && bytes[2] != 5 && bytes[2] != 11;
     henhouse_WriteReplyOrBadReply reply =
         henhouse_WriteRequest_check_reply(awaited->request, (henhouse_Bytes){bytes, size});
     assert((reply.kind == henhouse_WriteReplyOrBadReply_ok) == (is_confirmation || is_refusal));
