@@ -1,5 +1,5 @@
 import codec
-import ./formats { Encoding, Flag, Float, Format, Integer, Order, Scale, Value }
+import ./formats { Characters, Encoding, Flag, Float, Format, Integer, Order, Scale, Value }
 import ./helpers { answer, confirmation, masked, written }
 import ./register_map { Overlap, ValueRange }
 import ./request { Sample, bad_reply_text }
@@ -351,6 +351,49 @@ test "a write's other exceptions are refusals, as are all of a poll's, and damag
   poll = plan(house(), ["target"])[0]
   expect poll.decode(bytes("11 83 04 41 36")) == :refused(4)
   expect poll.decode(bytes("11 83 0b 01 32")) == :refused(11)
+}
+
+fn device(readings: [Reading]) -> RegisterMap {
+  RegisterMap { unit: 17, max_registers: 32, readings, max_write_registers: 3 }
+}
+
+fn read_only(name: Str, address: Int, format: Format) -> Reading {
+  Reading { name, bank: :holding, address, format }
+}
+
+fn ration() -> Reading {
+  hundredths = Integer { encoding: :uint32, scale: Scale { divisor: 100 } }
+  setting("ration", 12, :integer(hundredths), 0.0, 5000.0)
+}
+
+test "a setting over part of a number or a text that isn't writable is a mistake that names both" {
+  (address, format) = each(
+    (13, integer(:uint16)),
+    (12, integer(:uint16)),
+    (11, integer(:uint32)),
+    (10, Format.text(Characters { registers: 6 })),
+  )
+  pair: List<Reading> = [ration(), read_only("flock_age", address, format)]
+  map = device(each(pair, pair.reversed()))
+
+  expect plan(map, []) fails :bad_map(_)
+  expect set(map, [("ration", 1234.56)]) fails :bad_map(problem)
+    and "{problem}".contains("ration")
+    and "{problem}".contains("flock_age")
+}
+
+test "a setting may lie on the very same registers, around a flag, or beside anything" {
+  map = device([
+    ration(),
+    read_only("ration_raw", 12, integer(:uint32)),
+    read_only("odd", 13, :flag(Flag { bit: 0 })),
+    read_only("flock_age", 14, integer(:uint16)),
+    Reading { ..read_only("eggs", 13, integer(:uint16)), bank: :input },
+    read_only("status", 20, integer(:uint32)),
+    flag("lights", 21, 0),
+  ])
+  expect shown(set(map, [("ration", 1234.56)]))
+    == ["11 10 00 0c 00 02 04 00 01 e2 40 bf aa: ration 1234.56"]
 }
 
 // A small device's settings, from the lowest address up. Most of them touch, and most are changed.
