@@ -131,6 +131,33 @@ pub proof fn nothing_else_changes(map: RegisterMap, changes: [Change], at: Int, 
   }
 }
 
+// Writing numbers touches a number or a text only if it has exactly the registers of a setting that
+// the caller named.
+pub proof fn no_other_value_changes(map: RegisterMap, changes: [Change], at: Int, address: Int) {
+  claim if plan_writes(map, changes) returns requests
+      and requests.get(at) is some(request)
+      and request.write.payload is :words(words)
+      and request.write.start <= address < request.write.start + words.size {
+    every touched in map.readings {
+      if touched.bank is :holding
+          and not touched.is_flag()
+          and touched.address <= address < touched.address + touched.format.registers() {
+        any named in map.readings {
+          named.address == touched.address
+            and named.format.registers() == touched.format.registers()
+            and any change in changes { change.name == named.name }
+        }
+      }
+    }
+  }
+
+  if plan_writes(map, changes) returns requests
+      and requests.get(at) is some(request)
+      and request.write.start <= address < request.write.start + request.write.count() {
+    run_has_no_gap(request.accepted, address, request.accepted.size)
+  }
+}
+
 // Whatever a register held, a bit of it changes only if it's a flag that the caller named, or part
 // of a number that the caller named.
 pub proof fn no_other_bit_changes(
