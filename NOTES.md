@@ -17,12 +17,13 @@
 11. Only an undamaged reply with the same address and masks confirms that a flag was switched.
 12. Built as the README says, a map is refused if it has a fraction in a multiplier, an offset or a divisor, or in an integer's or a flag's code.
 13. A write answered by exception 4, 5 or 11 is never reported as refused or as confirmed.
+14. Setting a number changes another number or text in the map only if the two have exactly the same registers.
 
 ## Other rules
 ### The map
-- A mistake anywhere in the map fails a plan to poll or to write, even if nothing is asked for. The mistakes are a number out of range, a backward forbidden range, a repeated name, a multiplier or divisor of 0, a missing-value code that the registers can't hold, a writable text or input register, a setting's range that's backward or not finite, and two settings that share a register, unless they're flags with different bits.
+- A mistake anywhere in the map fails a plan to poll or to write, even if nothing is asked for. The mistakes are a number out of range, a backward forbidden range, a repeated name, a multiplier or divisor of 0, a missing-value code that the registers can't hold, a writable text or input register, a setting's range that's backward or not finite, two settings that share a register, unless they're flags with different bits, and a writable number that shares a holding register with a number or a text that isn't writable, unless they have exactly the same registers.
+- Otherwise a reading that isn't writable may share a setting's registers, and then changes with it.
 - The write limit is from 1 to 123. It's ignored in a map that has no settings.
-- A reading that isn't writable may share a setting's registers, and then changes with it.
 - A setting that's too wide to poll may still be written.
 - There are no coils, and no 64-bit or BCD numbers.
 

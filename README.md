@@ -100,6 +100,11 @@ request 11 10 00 0c 00 02 04 e2 40 00 01 51 56
   ration: 1234.56
 ```
 
+**A writable number can't lie over part of another value.** If it shares a holding register with a number or a text that isn't writable, the two need exactly the same registers, as two views of one value have. Otherwise every plan fails as `partial_overlap`, which names both. That can't catch a slip that:
+- puts both on exactly the same registers, such as two 16-bit numbers at one address.
+- puts a setting on a register that the map doesn't list. Forbid those that must never be written, if you don't poll them.
+- puts a flag that isn't writable inside a setting, or a writable flag inside a number or a text that isn't writable. Setting the one then changes the other.
+
 **Requests succeed or fail one by one.** If the device confirms one and refuses the next, the first stays written. After a bad reply, or none, the write may or may not have been made, so poll the setting. Exceptions 4, 5 and 11 don't say that the setting is unchanged, so to a write they're bad replies too: `device_failure`, `acknowledged` and `gateway_timeout`.
 
 **An adapter's echo of function 6 is the same bytes as its confirmation.** That's the write of one register, and its echo would confirm it with no device on the line. So drop the echo, which is as long as the frame. Do that for longer writes too, since for a few the first eight bytes are a valid confirmation. Discard late bytes as well: a confirmation of function 16 has no values in it, and fits any write of the same registers.
@@ -149,6 +154,7 @@ Names have to be UTF-8, and each enum has to be one of its constants. That's che
 **Of a plan to write:**
 - Every register that's written belongs to a setting that you named. Each of those is written whole, in one request, and no register is written twice.
 - A bit changes only if it's a flag that you named, or part of a number that you named.
+- Setting a number changes another number or text in the map only if the two have exactly the same registers.
 - No number outside a setting's range is accepted, nor a NaN or an infinity. An integer's value is still in the range once it's rounded.
 - An integer's or a float's registers hold your number, unscaled and rounded as NOTES.md says, with the right sign and word order. If a poll's reply has those registers, the setting comes back as exactly the value that you were told, and never as `absent`.
 - A flag takes only 1 or 0. The AND mask has a 0 at just the named bits, and the OR mask a 1 at just those to turn on.

@@ -32,6 +32,8 @@ pub data Reading {
   format: Format,
   // The numbers that it may be set to, if it's a setting. Only an integer, a float or a flag in
   // the holding registers can be one. No two may share a register, except flags whose bits differ.
+  // A writable number may overlap a number or a text that isn't writable only if the two have
+  // exactly the same registers.
   writable: ValueRange? = none,
 }
 
@@ -62,11 +64,16 @@ pub type BadMap =
   | bad_value_range(Text)
   | shared_register(Overlap)  // At least one of them is a number.
   | shared_bit(Overlap)       // Both are flags.
+  | partial_overlap(PartialOverlap)
 
 pub data BadFormat { name: Text, flaw: Flaw }
 
 // The names of two settings, in the map's order.
 pub data Overlap { first: Text, second: Text }
+
+// The names of a writable number, and of a number or a text that isn't writable. They share a
+// register, but don't have exactly the same ones.
+pub data PartialOverlap { setting: Text, reading: Text }
 
 BadMap is Shown {
   fn text(self) -> Text {
@@ -82,6 +89,9 @@ BadMap is Shown {
       :bad_value_range(name) => "{name} has a range that's backward or not finite"
       :shared_register(both) => "the settings {both.first} and {both.second} share a register"
       :shared_bit(both) => "the settings {both.first} and {both.second} are the same bit"
+      :partial_overlap(both) => {
+        "the setting {both.setting} overlaps {both.reading}, but their registers aren't the same"
+      }
     }
   }
 }
@@ -117,6 +127,7 @@ pub fn RegisterMap.check(self) fails BadMap {
   }
 
   @check_settings()
+  @check_overlaps()
 }
 
 fn RegisterMap.check_settings(self) fails BadMap {
@@ -198,6 +209,32 @@ fn RegisterMap.check_settings(self) fails BadMap {
   }
 }
 
+// Checks that no number could be written over a number or a text that has other registers.
+fn RegisterMap.check_overlaps(self) fails BadMap {
+  proved require every reading in @readings { reading.is_sound() }
+  proved require @has_sound_settings()
+  claim succeeds == @has_no_partial_overlap()
+  claim if fails problem { @has_mistake(problem) }
+
+  // These share no register, so their ends are in order too. They're searched, since a text can be
+  // as wide as the bank.
+  numbers = @readings
+    .filter(reading => reading.writable is not none and not reading.is_flag())
+    .sorted_by(reading => reading.address)
+
+  for reading in @readings {
+    if reading.writable is not none or reading.bank is :input or reading.is_flag() { continue }
+
+    // If the first that reaches it has the same registers, there's no room for a second.
+    next = numbers.partition_point(number => number.end() <= reading.address)
+    if numbers.get(next) is some(setting)
+        and setting.address < reading.end()
+        and (setting.address != reading.address or setting.end() != reading.end()) {
+      fail :partial_overlap(PartialOverlap { setting: setting.name, reading: reading.name })
+    }
+  }
+}
+
 fn Reading.check(self) fails BadMap {
   claim succeeds == @is_sound()
 
@@ -214,6 +251,7 @@ pub spec fn RegisterMap.is_sound(self) -> Bool {
       every i in 0..j { @readings[i].name != @readings[j].name }
     }
     and @has_sound_settings()
+    and @has_no_partial_overlap()
 }
 
 spec fn RegisterMap.has_sound_settings(self) -> Bool {
@@ -223,6 +261,12 @@ spec fn RegisterMap.has_sound_settings(self) -> Bool {
     and every j in 0..@readings.size {
       every i in 0..j { not are_overlapping_settings(@readings[i], @readings[j]) }
     }
+}
+
+spec fn RegisterMap.has_no_partial_overlap(self) -> Bool {
+  every reading in @readings {
+    every setting in @readings { not partly_overlaps(setting, reading) }
+  }
 }
 
 pub spec fn RegisterMap.has_mistake(self, mistake: BadMap) -> Bool {
@@ -259,6 +303,11 @@ pub spec fn RegisterMap.has_mistake(self, mistake: BadMap) -> Bool {
           and (mistake is :shared_bit(_)) == (@readings[i].is_flag() and @readings[j].is_flag())
       }
     }
+    :partial_overlap(both) => any reading in @readings {
+      reading.name == both.reading and any setting in @readings {
+        setting.name == both.setting and partly_overlaps(setting, reading)
+      }
+    }
   }
 }
 
@@ -288,4 +337,16 @@ spec fn are_overlapping_settings(a: Reading, b: Reading) -> Bool {
     and a.address < b.address + b.format.registers()
     and b.address < a.address + a.format.registers()
     and not (a.format is :flag(one) and b.format is :flag(other) and one.bit != other.bit)
+}
+
+spec fn partly_overlaps(setting: Reading, reading: Reading) -> Bool {
+  setting.writable is not none
+    and setting.format is :integer(_) | :float(_)
+    and reading.writable is none
+    and reading.format is :integer(_) | :float(_) | :text(_)
+    and reading.bank is :holding
+    and setting.address < reading.address + reading.format.registers()
+    and reading.address < setting.address + setting.format.registers()
+    and not (setting.address == reading.address
+      and setting.format.registers() == reading.format.registers())
 }

@@ -105,13 +105,36 @@ test "a setting's range may be one number, but not backward or endless" {
   expect check_settings([setting("ration", 0, lowest, highest)]) fails :bad_value_range("ration")
 }
 
-test "a setting may share a register with a reading, but not with another setting" {
-  others = [counter("eggs", 10), setting("a", 10), setting("above", 12), counter("feed", 11)]
+test "a setting may share its registers with a reading, but none with another setting" {
+  others = [counter("eggs", 10), setting("a", 10), setting("above", 12), counter("feed", 12)]
   check_settings(others + [setting("below", 8)])
   expect check_settings(others + [setting("b", each(9, 10, 11))]) fails :shared_register(Overlap {
     first: "a",
     second: "b",
   })
+}
+
+fn text(name: Str, address: Int, registers: Int) -> Reading {
+  Reading { ..counter(name, address), format: :text(Characters { registers }) }
+}
+
+test "a reading is held against each writable number that it reaches, wherever that's listed" {
+  short = Reading { ..setting("short", 9), format: :integer(Integer { encoding: :int16 }) }
+  float = Reading { ..setting("float", 3), format: :float(Float {}) }
+  settings: List<Reading> = [short, setting("long", 5), flag("fan", 1, 0), float]
+  numbers: List<(Text, List<Int>)> = [("float", [3, 4]), ("long", [5, 6]), ("short", [9])]
+
+  (address, size) = (each(0..12), each(1..12))
+  registers = List.filled_by(size, i => address + i)
+  spoilers = numbers.filter(((_, own)) => own != registers and own.any(at => registers.has(at)))
+
+  readings = settings + [text("model", address, size)]
+  if spoilers.is_empty() {
+    check_settings(readings)
+  } else {
+    expect check_settings(readings) fails :partial_overlap(both)
+      and both == PartialOverlap { setting: spoilers[0].0, reading: "model" }
+  }
 }
 
 test "a writable flag needs a write limit and a sound range, as a number does" {
@@ -147,4 +170,6 @@ test "the log says what's wrong with a map's settings" {
     == "the settings a and b share a register"
   expect "{BadMap.shared_bit(Overlap { first: "a", second: "b" })}"
     == "the settings a and b are the same bit"
+  expect "{BadMap.partial_overlap(PartialOverlap { setting: "a", reading: "b" })}"
+    == "the setting a overlaps b, but their registers aren't the same"
 }

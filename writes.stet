@@ -155,6 +155,15 @@ pub proof fn no_other_value_changes(map: RegisterMap, changes: [Change], at: Int
       and requests.get(at) is some(request)
       and request.write.start <= address < request.write.start + request.write.count() {
     run_has_no_gap(request.accepted, address, request.accepted.size)
+    prove every each in request.accepted {
+      every touched in map.readings {
+        if not each.is_flag() and touched.bank is :holding and not touched.is_flag() {
+          are_same_or_apart(each.setting, touched)
+        }
+      }
+    } by {
+      numbers_line_up(map, each.setting, touched)
+    }
   }
 }
 

@@ -96,3 +96,19 @@ proof fn switched_flag_reads_back(request: WriteRequest, i: Int, before: u16) {
     write_request.leaves_what_agrees(masks, request.accepted, word)
   }
 }
+
+spec fn are_same_or_apart(a: Reading, b: Reading) -> Bool {
+  a.address + a.format.registers() <= b.address
+    or b.address + b.format.registers() <= a.address
+    or (a.address == b.address and a.format.registers() == b.format.registers())
+}
+
+proof fn numbers_line_up(map: RegisterMap, setting: Reading, other: Reading) {
+  require map.is_sound(), lists(map.readings, setting), lists(map.readings, other)
+  claim if setting.is_setting()
+      and not setting.is_flag()
+      and other.bank is :holding
+      and not other.is_flag() {
+    are_same_or_apart(setting, other)
+  }
+}

@@ -394,6 +394,44 @@ static void check_full_switch(uint16_t named) {
   henhouse_drop_WriteRequestList(&plan.ok);
 }
 
+// Fills the lower half of the bank with settings, and lays texts over the whole of the upper half.
+// The check for overlaps would take minutes if it tried each pair, or each register of each text.
+static void check_widest_overlaps(void) {
+  enum { HALF = ADDRESSES / 2, READINGS = 16 * ADDRESSES };
+  char (*names)[NAME_SIZE] = calloc(READINGS, NAME_SIZE);
+  henhouse_Reading *readings = calloc(READINGS, sizeof *readings);
+  assert(names && readings);
+
+  for (int i = 0; i < READINGS; i++) {
+    henhouse_Text name = {names[i], snprintf(names[i], NAME_SIZE, "%x", i), 0};
+    henhouse_Reading setting = {name, henhouse_Bank_holding, i, .writable = BETWEEN(0, 9),
+                                .format = INTEGER(.scale = DIVIDED_BY(1))};
+    henhouse_Reading text = {name, henhouse_Bank_holding, HALF,
+                             .format = CHARACTERS(.registers = HALF)};
+    readings[i] = i < HALF ? setting : text;
+  }
+
+  henhouse_RegisterMap map = {
+      .unit = 247,
+      .max_registers = 125,
+      .max_write_registers = 1,
+      .readings = {readings, READINGS, 0},
+  };
+  henhouse_RequestListOrPlanError plan = henhouse_plan(&map, (henhouse_TextSlice){NULL, 0});
+  assert(plan.kind == henhouse_RequestListOrPlanError_ok);
+  henhouse_drop_RequestList(&plan.ok);
+
+  readings[READINGS - 1].address--;
+  plan = henhouse_plan(&map, (henhouse_TextSlice){NULL, 0});
+  assert(plan.kind == henhouse_RequestListOrPlanError_failed);
+  assert(plan.failed.bad_map.kind == henhouse_BadMap_partial_overlap);
+  henhouse_PartialOverlap both = plan.failed.bad_map.partial_overlap;
+  assert(both.setting.size == 4 && memcmp(both.setting.data, "7fff", 4) == 0);
+  assert(both.reading.size == 5 && memcmp(both.reading.data, "fffff", 5) == 0);
+  henhouse_drop_PlanError(&plan.failed);
+  free(names), free(readings);
+}
+
 // A request, and its confirmation without the checksum.
 typedef struct {
   const henhouse_WriteRequest *request;
@@ -478,5 +516,6 @@ int main(void) {
   check_full_write(123, 2, 2, (ADDRESSES + 121) / 122);
   check_full_switch(0x8109);
   check_full_switch(0xffff);
+  check_widest_overlaps();
   return EXIT_SUCCESS;
 }
