@@ -396,6 +396,26 @@ test "a setting may lie on the very same registers, around a flag, or beside any
     == ["11 10 00 0c 00 02 04 00 01 e2 40 bf aa: ration 1234.56"]
 }
 
+fn ammonia() -> Reading { setting("ammonia", 15, :float(Float {}), 5.1, 25.1) }
+
+test "a float that was set to an end of its range can be written back as it polls" {
+  map = device([ammonia()])
+  expect shown(set(map, [("ammonia", each(25.1, 25.100000381469727, 25.10000038))]))
+    == ["11 10 00 0f 00 02 04 41 c8 cc cd e6 78: ammonia 25.100000381469727"]
+  expect shown(set(map, [("ammonia", each(5.1, 5.099999904632568))]))
+    == ["11 10 00 0f 00 02 04 40 a3 33 33 56 28: ammonia 5.099999904632568"]
+}
+
+test "the next float beyond either end is out of range, and an integer gets no exception" {
+  expect_fault(
+    device([ammonia()]),
+    [("ammonia", each(25.100002, 5.099999))],
+    "ammonia",
+    :out_of_range,
+  )
+  expect_fault(house(), [("target", 32.01)], "target", :out_of_range)
+}
+
 // A small device's settings, from the lowest address up. Most of them touch, and most are changed.
 type Die = Int where 0 <= it < 6
 data Slot { encoding: Encoding?, word_order: Order, gap: Die, skip: Die, number: i16, rank: u8 }
