@@ -1,4 +1,4 @@
-import ./formats { Flag, Float, Format, Integer, Scale }
+import ./formats { Encoding, Flag, Float, Format, Integer, Order, Scale }
 import ./register_map { ValueRange }
 
 fn setting(format: Format, lowest: F64, highest: F64) -> Reading {
@@ -32,6 +32,48 @@ test "an integer can't round out of either end of its range" {
 
 test "a float may round out of its range" {
   expect accept(setting(:float(Float {}), 5.0, 25.1), 25.1).value == 25.100000381469727
+}
+
+// With no encoding, it's a float. The ends are in thousandths, which few floats are.
+test "whatever a setting is set to, the value that it polls as can be written back" (
+  encoding: Encoding?,
+  word_order: Order,
+  multiplier: i16,
+  offset: i32,
+  divisor: i16,
+  thousandths: [i32; 3],
+) {
+  if multiplier == 0 or divisor == 0 { return }
+  scale = Scale { multiplier, offset, divisor }
+  format: Format = match encoding {
+    some(whole) => :integer(Integer { encoding: whole, word_order, scale })
+    none => :float(Float { word_order, scale })
+  }
+
+  numbers = thousandths.sorted().map(n => F64(n) / 1000.0)
+  drawn = setting(format, numbers[0], numbers[2])
+  for number in numbers {
+    saved = accept(drawn, number) catch fault {
+      expect format is :integer(_) and fault is :does_not_fit | :out_of_range
+      continue
+    }
+
+    // The next test has this case.
+    left = (number * F64(divisor) - F64(offset)).abs()
+    if format is :float(_) and 0.0 < left < F64(offset).abs() * 1e-7 { continue }
+
+    expect accept(drawn, saved.value).value == saved.value
+  }
+}
+
+// The doubles then have fewer digits left than a float has, so the value is stored as another
+// float.
+test "an end can't always be written back if the offset cancels nearly all of it" {
+  scale = Scale { multiplier: -9, offset: -121_082_334, divisor: -1713 }
+  odd = setting(:float(Float { scale }), 0.0, 70_684.375)
+  saved = accept(odd, 70_684.375)
+  expect odd.format.encode(saved.value) != saved.words
+  expect accept(odd, saved.value) fails :out_of_range
 }
 
 test "a range that's wider than the registers doesn't make a number fit" {
