@@ -11,13 +11,14 @@
 5. I get values only from an undamaged reply that fits the request. A refusal is never taken for data.
 6. Nothing that arrives on the serial line can crash my daemon.
 7. A write changes only the registers of the settings that I named, and each then polls as the value that I was told, never as absent.
-8. No number outside a setting's range is accepted.
+8. No number outside a setting's range is accepted, except that a float takes a finite number that would be stored, bit for bit, as an end of its range would be.
 9. No write splits a value, and only an undamaged reply that fits a write confirms it.
 10. Switching a flag leaves the other bits of its register as they were.
 11. Only an undamaged reply with the same address and masks confirms that a flag was switched.
 12. Built as the README says, a map is refused if it has a fraction in a multiplier, an offset or a divisor, or in an integer's or a flag's code.
 13. A write answered by exception 4, 5 or 11 is never reported as refused or as confirmed.
 14. Setting a number changes another number or text in the map only if the two have exactly the same registers.
+15. A write never stores anything that no number in the setting's range would store.
 
 ## Other rules
 ### The map
@@ -38,8 +39,8 @@
 - Text ends at its first zero byte, and loses the spaces at its end. A garbled text doesn't spoil the other readings in its reply.
 
 ### Writing
-- One bad change fails them all, and there are no requests. A change is bad if its name is unknown, not writable or given twice, if the setting is wider than one write or has a forbidden register, or if the number is outside the range, isn't finite, doesn't fit the registers or would be stored as a missing-value code. If several faults apply, any one may be reported. A number is never clamped or wrapped, and no changes give no requests.
-- The raw number is `(number * divisor - offset) / multiplier`, in doubles. An integer's is rounded to the nearest whole number, with halves away from zero, and the value that results has to be in the range too. A float's is rounded to the nearest 32-bit float, and only the number given is held against the range.
+- One bad change fails them all, and there are no requests. A change is bad if its name is unknown, not writable or given twice, if the setting is wider than one write or has a forbidden register, or if the number is out of range by rule 8, isn't finite, doesn't fit the registers or would be stored as a missing-value code. If several faults apply, any one may be reported. A number is never clamped or wrapped, and no changes give no requests.
+- The raw number is `(number * divisor - offset) / multiplier`, in doubles. An integer's is rounded to the nearest whole number, with halves away from zero, and the value that results has to be in the range too. A float's is rounded to the nearest 32-bit float, and the value that results may be outside the range. An end that no finite float can hold gives no exception to rule 8, and an end that's stored as 0.0 gives none to a number that's stored as -0.0.
 - A flag takes 1 for on and 0 (or -0.0) for off, where its range allows. Any other number in its range fails as `does_not_fit`, and isn't rounded.
 - A flag fails as `missing_code` if one of its own codes has all the named bits of its register as they're asked for. The codes of a flag that isn't named don't count.
 - Requests, and the settings in each, are in order of address. Numbers with no gap between them share a request: from the lowest address up, each takes as many whole settings as the write limit allows. One register is written by function 6, and more by function 16.

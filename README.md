@@ -100,6 +100,8 @@ request 11 10 00 0c 00 02 04 e2 40 00 01 51 56
   ration: 1234.56
 ```
 
+**A float takes a number just outside its range, if it stores that as it would an end.** With a range up to 25.1, setting 25.1 polls as 25.100000381469727, and you can write that back. The two have to be stored as the same bits, so 25.100002 is out of range. Integers and flags get no such exception.
+
 **A writable number can't lie over part of another value.** If it shares a holding register with a number or a text that isn't writable, the two need exactly the same registers, as two views of one value have. Otherwise every plan fails as `partial_overlap`, which names both. That can't catch a slip that:
 - puts both on exactly the same registers, such as two 16-bit numbers at one address.
 - puts a setting on a register that the map doesn't list. Forbid those that must never be written, if you don't poll them.
@@ -155,7 +157,8 @@ Names have to be UTF-8, and each enum has to be one of its constants. That's che
 - Every register that's written belongs to a setting that you named. Each of those is written whole, in one request, and no register is written twice.
 - A bit changes only if it's a flag that you named, or part of a number that you named.
 - Setting a number changes another number or text in the map only if the two have exactly the same registers.
-- No number outside a setting's range is accepted, nor a NaN or an infinity. An integer's value is still in the range once it's rounded.
+- No number outside a setting's range is accepted, unless the setting is a float and stores it, bit for bit, as it would an end of the range. Nor is a NaN or an infinity. An integer's value is still in the range once it's rounded.
+- A write never stores anything that no number in the setting's range would store.
 - An integer's or a float's registers hold your number, unscaled and rounded as NOTES.md says, with the right sign and word order. If a poll's reply has those registers, the setting comes back as exactly the value that you were told, and never as `absent`.
 - A flag takes only 1 or 0. The AND mask has a 0 at just the named bits, and the OR mask a 1 at just those to turn on.
 - Once the masks are applied, each flag that you named polls as you asked, and never as `absent`, whatever its register held before.
@@ -184,6 +187,7 @@ Names have to be UTF-8, and each enum has to be one of its constants. That's che
 - The words of every message, including the name of each exception code.
 - That a count of tenths is the same double as the decimal that a person would write.
 - That a value polled from a 16-bit integer is written back as the same register.
+- That a setting takes back the value that it polls as, once you've set it. The one gap we know of is a float whose offset cancels all but a ten-millionth of the number. Its value can be stored as the next float, which at an end is out of range.
 - That the commands here refuse a map with a fraction, which test/fractions.sh tries with gcc.
 - The C interface and the callers. hosts/c/checks.c decodes noise on several threads, tries every length of the longest reply, and plans and polls every bit of every register in both banks. Those two million readings take about 10 seconds and 1 GB. It also writes every holding register and polls them back, and switches every bit of them.
 

@@ -376,6 +376,13 @@ pub spec fn Format.rounds_outside(self, number: F64, lowest: F64, highest: F64) 
       <= highest
 }
 
+// Whether it's a float that can hold both numbers, and holds them as the same bits.
+pub spec fn Format.is_same_float(self, one: F64, other: F64) -> Bool {
+  self is :float(Float { scale, .. })
+    and nearest_single(one, scale).is_finite()
+    and nearest_single(one, scale).bits() == nearest_single(other, scale).bits()
+}
+
 spec fn nearest_whole(number: F64, scale: Scale) -> Int? {
   unscaled(number, scale).round().to_int()
 }

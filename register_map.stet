@@ -37,7 +37,8 @@ pub data Reading {
   writable: ValueRange? = none,
 }
 
-// In the units that a poll returns. Both ends are included, and have to be finite.
+// In the units that a poll returns. Both ends are included, and have to be finite. A float also
+// takes any finite number that it would store, bit for bit, as it would an end.
 pub data ValueRange { lowest: F64, highest: F64 }
 
 // A NaN is in no range.

@@ -2,7 +2,8 @@
 
 must not panic
 
-import ./register_map { Reading }
+import ./formats { Format }
+import ./register_map { Reading, ValueRange }
 
 // Why a setting can't be changed as asked.
 pub type Fault =
@@ -11,7 +12,8 @@ pub type Fault =
   | given_twice
   | too_wide   // It has more registers than the device takes in one write.
   | forbidden  // One of its registers is forbidden.
-  // The number is outside the range or isn't finite, or an integer rounds out of it.
+  // The number is outside the range or isn't finite, or an integer rounds out of it. A float may
+  // take a number outside its range if that's stored just as an end would be.
   | out_of_range
   | does_not_fit  // Its registers can't hold the number. A flag holds only 0 and 1.
   // The number would be stored as one of its missing-value codes, or a flag's register could be
@@ -27,8 +29,12 @@ pub type Accepted {
   pub readonly value: F64,
 }
   claim @setting.is_sound() and @words.size == @setting.format.registers()
-  claim is_in_range(@setting, @number)
+  claim is_allowed(@setting, @number)
   claim @setting.format.stores(@words, @number)
+  // The device never gets anything that no number in the range would give it.
+  claim any inside: F64 {
+    is_in_range(@setting, inside) and @setting.format.stores(@words, inside)
+  }
   claim if @is_flag() {
     identical(@value, if @number == 1.0 { 1.0 } else { 0.0 })
   } else {
@@ -54,7 +60,7 @@ pub fn Accepted.bit(self) -> Int {
 }
 
 pub fn accept(setting: Reading, number: F64) -> Accepted fails Fault {
-  proved require setting.is_sound()
+  proved require setting.is_sound() and (setting.writable is none or setting.is_setting())
   claim succeeds == can_take(setting, number)
   claim if succeeds {
     identical(result.setting, setting) and identical(result.number, number)
@@ -63,7 +69,10 @@ pub fn accept(setting: Reading, number: F64) -> Accepted fails Fault {
   claim if fails fault { refuses(setting, number, fault) }
 
   range = setting.writable else fail :not_writable
-  if not range.has(number) { fail :out_of_range }
+  if not range.has(number) and not stands_for_an_end(setting.format, range, number) {
+    fail :out_of_range
+  }
+
   words = setting.format.encode(number) else fail :does_not_fit
 
   // A flag's codes can't be judged without the flags that are switched with it, so `plan_writes`
@@ -80,13 +89,31 @@ pub fn accept(setting: Reading, number: F64) -> Accepted fails Fault {
   Accepted { setting, number, words, value }
 }
 
+// A float that's set to an end of its range can poll as just outside it, as 25.1 does. That value
+// has to be taken too, or a saved setting couldn't be restored.
+fn stands_for_an_end(format: Format, range: ValueRange, number: F64) -> Bool {
+  format is :float(_)
+    and number.is_finite()
+    and format.encode(number) is some(words)
+    and (format.encode(range.lowest) == words or format.encode(range.highest) == words)
+}
+
+// Whether the number is in the range, or the setting is a float that stores it as it would an end.
+pub spec fn is_allowed(setting: Reading, number: F64) -> Bool {
+  is_in_range(setting, number)
+    or (setting.writable is some(range)
+      and number.is_finite()
+      and (setting.format.is_same_float(number, range.lowest)
+        or setting.format.is_same_float(number, range.highest)))
+}
+
 pub spec fn is_in_range(setting: Reading, number: F64) -> Bool {
   setting.writable is some(range) and range.lowest <= number and number <= range.highest
 }
 
 pub spec fn can_take(setting: Reading, number: F64) -> Bool {
   setting.writable is some(range)
-    and is_in_range(setting, number)
+    and is_allowed(setting, number)
     and setting.format.can_hold(number)
     and not setting.format.rounds_to_code(number)
     and not setting.format.rounds_outside(number, range.lowest, range.highest)
@@ -97,7 +124,7 @@ pub spec fn refuses(setting: Reading, number: F64, fault: Fault) -> Bool {
   match fault {
     :not_writable => setting.writable is none
     :out_of_range => setting.writable is some(range)
-      and (not is_in_range(setting, number)
+      and (not is_allowed(setting, number)
         or setting.format.rounds_outside(number, range.lowest, range.highest))
     :does_not_fit => not setting.format.can_hold(number)
     :missing_code => setting.format.rounds_to_code(number)

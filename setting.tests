@@ -13,15 +13,32 @@ fn setting(format: Format, lowest: F64, highest: F64) -> Reading {
 
 const tenths = Integer { encoding: :int16, scale: Scale { divisor: 10 } }
 
-test "both ends of a range are accepted, and nothing beyond them" {
+test "both ends of a range are accepted, and nothing that would be stored beyond them" {
   target = setting(each(Format.integer(tenths), Format.float(Float {})), 15.0, 32.0)
   expect accept(target, 15.0).value == 15.0
   expect accept(target, 32.0).value == 32.0
 
-  // The first two would round into the range.
-  for number in [15.0.nextafter(0.0), 32.0.nextafter(99.0), F64.nan(), F64.infinity()] {
+  for number in [14.999999, 32.000002, F64.nan(), F64.infinity(), -F64.infinity()] {
     expect accept(target, number) fails :out_of_range
   }
+}
+
+test "only a float takes a number outside its range that rounds to an end" {
+  (number, end) = each((15.0.nextafter(0.0), 15.0), (32.0.nextafter(99.0), 32.0))
+  expect accept(setting(:float(Float {}), 15.0, 32.0), number).value == end
+  expect accept(setting(:integer(tenths), 15.0, 32.0), number) fails :out_of_range
+  expect accept(setting(:flag(Flag { bit: 0 }), 0.0, 1.0), -5e-324) fails :out_of_range
+}
+
+test "a float is held against the ends bit for bit, and only against those that it can store" {
+  from_zero = setting(:float(Float {}), 0.0, 1e300)
+  expect accept(from_zero, each(-1e-60, 2e300, F64.infinity())) fails :out_of_range
+  expect accept(setting(:float(Float {}), -1.0, 0.0), 1e-60).words == [0, 0]
+}
+
+test "a number that stands for an end is still never stored as a missing-value code" {
+  alarm = setting(:float(Float { missing: [25.1] }), 5.0, 25.1)
+  expect accept(alarm, each(25.1, 25.100000381469727)) fails :missing_code
 }
 
 test "an integer can't round out of either end of its range" {

@@ -97,7 +97,8 @@ export fn plan_writes(map: RegisterMap, changes: [Change]) -> List<WriteRequest>
   requests
 }
 
-// If the caller gives any number that its setting's range rules out, nothing is written.
+// If the caller gives any number that its setting's range rules out, nothing is written. The one
+// exception is a number that a float stores as it would an end of its range.
 pub proof fn no_number_is_out_of_range(map: RegisterMap, changes: [Change]) {
   claim if plan_writes(map, changes) succeeds {
     every change in changes {
@@ -105,7 +106,9 @@ pub proof fn no_number_is_out_of_range(map: RegisterMap, changes: [Change]) {
         if reading.name == change.name {
           change.number.is_finite()
             and reading.writable is some(range)
-            and range.lowest <= change.number <= range.highest
+            and (range.lowest <= change.number <= range.highest
+              or reading.format.is_same_float(change.number, range.lowest)
+              or reading.format.is_same_float(change.number, range.highest))
         }
       }
     }
