@@ -416,6 +416,15 @@ test "the next float beyond either end is out of range, and an integer gets no e
   expect_fault(house(), [("target", 32.01)], "target", :out_of_range)
 }
 
+test "a flag's failure is told in a flag's words" {
+  map = device([flag("lights", 17, 0, [0x8000]), flag("feeder", 17, 3)])
+  expect complaint(map, [("lights", 0.0)])
+    == "can't set lights: with its other bits, its register could be left holding a missing-value code"
+  expect complaint(map, [("lights", 0.5)]) == "can't set lights: a flag takes only 1 or 0"
+  expect shown(set(map, [("lights", 0.0), ("feeder", 1.0)]))
+    == ["11 16 00 11 ff f6 00 08 da e9: lights 0, feeder 1"]
+}
+
 // A small device's settings, from the lowest address up. Most of them touch, and most are changed.
 type Die = Int where 0 <= it < 6
 data Slot { encoding: Encoding?, word_order: Order, gap: Die, skip: Die, number: i16, rank: u8 }
