@@ -425,6 +425,38 @@ test "a flag's failure is told in a flag's words" {
     == ["11 16 00 11 ff f6 00 08 da e9: lights 0, feeder 1"]
 }
 
+test "whatever stops a change, the message is true of that kind of setting and that number" {
+  code = each(0, 1, 0x8000, 0xffff)
+  format = each(
+    integer(:uint16, missing: [code]),
+    Format.float(Float { missing: [F32(code)] }),
+    Format.flag(Flag { bit: each(0, 15), missing: [code] }),
+  )
+  number = each(-1.0, 0.0, 0.5, 1.0, 2.0, 32_768.0, 65_536.0, 1e39, 1e41)
+  map = device([setting("s", 0, format, -1.0, 1e40)])
+
+  is_true = match complaint(map, [("s", number)]).trim_prefix("can't set s: ") {
+    "no complaint" => true
+    "the number is outside its range, or would be once it's rounded" => number > 1e40
+    "its registers can't hold the number" => match format {
+      :integer(_) => not 0.0 <= number <= 65_535.0
+      :float(_) => number > 3.5e38
+      else => false
+    }
+    "the number would be stored as a missing-value code" => {
+      format is not :flag(_)
+        and (if format is :integer(_) { number.round() } else { number }) == F64(code)
+    }
+    "a flag takes only 1 or 0" => format is :flag(_) and number != 1.0 and number != 0.0
+    "with its other bits, its register could be left holding a missing-value code" => {
+      format is :flag(flag) and F64(code / 2.pow(flag.bit) % 2) == number
+    }
+    else => false
+  }
+
+  expect is_true
+}
+
 // A small device's settings, from the lowest address up. Most of them touch, and most are changed.
 type Die = Int where 0 <= it < 6
 data Slot { encoding: Encoding?, word_order: Order, gap: Die, skip: Die, number: i16, rank: u8 }
