@@ -1,7 +1,7 @@
 # Notes
 
 ## Open questions
-- **May a flag be switched if that could leave one of its missing-value codes in its register?** We say no, because of rule 7. A mask write doesn't know the other bits, so turning on a flag whose code is 0xFFFF would make it poll as absent if the rest were all on. The cost is that such a flag can only be turned on together with another of its register that's turned off. If the device can never really reach the code that way, map the bit twice: once with its codes, to poll it, and once as writable with none.
+None.
 
 ## Rules that must always hold
 1. No request reads or writes more registers than the device allows.
@@ -42,7 +42,8 @@
 - One bad change fails them all, and there are no requests. A change is bad if its name is unknown, not writable or given twice, if the setting is wider than one write or has a forbidden register, or if the number is out of range by rule 8, isn't finite, doesn't fit the registers or would be stored as a missing-value code. If several faults apply, any one may be reported. A number is never clamped or wrapped, and no changes give no requests.
 - The raw number is `(number * divisor - offset) / multiplier`, in doubles. An integer's is rounded to the nearest whole number, with halves away from zero, and the value that results has to be in the range too. A float's is rounded to the nearest 32-bit float, and the value that results may be outside the range. An end that no finite float can hold gives no exception to rule 8, and an end that's stored as 0.0 gives none to a number that's stored as -0.0.
 - A flag takes 1 for on and 0 (or -0.0) for off, where its range allows. Any other number in its range fails as `does_not_fit`, and isn't rounded.
-- A flag fails as `missing_code` if one of its own codes has all the named bits of its register as they're asked for. The codes of a flag that isn't named don't count.
+- A flag isn't switched if that could leave one of its own codes in its register. It fails as `missing_code` if such a code has all the named bits of its register as they're asked for. The codes of a flag that isn't named don't count. If the device can never really reach the code that way, map the bit twice: once with its codes, to poll it, and once as writable with none.
+- For those two faults, a flag has messages of its own. The failure's `is_flag` says whether it's about a flag.
 - Requests, and the settings in each, are in order of address. Numbers with no gap between them share a request: from the lowest address up, each takes as many whole settings as the write limit allows. One register is written by function 6, and more by function 16.
 - The named flags of one register share a request of function 22, the mask write, and are listed from the lowest bit up. It holds no other setting, and counts as one register against the write limit.
 

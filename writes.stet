@@ -8,26 +8,33 @@ pub data Change { name: Text, number: F64 }
 
 pub type WriteError = bad_map(BadMap) | bad_change(BadChange)
 
-pub data BadChange { name: Text, fault: Fault }
+pub data BadChange {
+  name: Text,
+  fault: Fault,
+  // Whether the name is a flag's, for which `does_not_fit` and `missing_code` have other causes.
+  is_flag: Bool,
+}
 
 WriteError is Shown {
   fn text(self) -> Text {
     match self {
       :bad_map(problem) => "bad register map: {problem}"
-      :bad_change(bad) => "can't set {bad.name}: {describe(bad.fault)}"
+      :bad_change(bad) => "can't set {bad.name}: {describe(bad.fault, bad.is_flag)}"
     }
   }
 }
 
-table describe(fault: Fault) -> Str {
-  :unknown_name => "the map has no such name"
-  :not_writable => "it isn't writable"
-  :given_twice  => "it's given twice"
-  :too_wide     => "it has more registers than the device takes in one write"
-  :forbidden    => "it's at a forbidden address"
-  :out_of_range => "the number is outside its range, or would be once it's rounded"
-  :does_not_fit => "its registers can't hold the number"
-  :missing_code => "the number would be stored as a missing-value code"
+table describe(fault: Fault, is_flag: Bool) -> Str {
+  :unknown_name | _     => "the map has no such name"
+  :not_writable | _     => "it isn't writable"
+  :given_twice  | _     => "it's given twice"
+  :too_wide     | _     => "it has more registers than the device takes in one write"
+  :forbidden    | _     => "it's at a forbidden address"
+  :out_of_range | _     => "the number is outside its range, or would be once it's rounded"
+  :does_not_fit | false => "its registers can't hold the number"
+  :does_not_fit | true  => "a flag takes only 1 or 0"
+  :missing_code | false => "the number would be stored as a missing-value code"
+  :missing_code | true  => "with its other bits, its register could be left holding a missing-value code"
 }
 
 // Returns a message for a log.
@@ -292,11 +299,14 @@ fn accept_all(map: RegisterMap, changes: [Change]) -> List<Accepted> fails Write
       any i in 0..done { changes[i].name == name }
     }
 
-    at = positions.get(change.name) else fail blame(change.name, :unknown_name)
-    if given.has(change.name) { fail blame(change.name, :given_twice) }
+    at = positions.get(change.name)
+      else fail :bad_change(BadChange { name: change.name, fault: :unknown_name, is_flag: false })
+
+    reading = map.readings[at]
+    if given.has(change.name) { fail blame(reading, :given_twice) }
     given.add(change.name)
 
-    next = accept(map.readings[at], change.number) catch fault { fail blame(change.name, fault) }
+    next = accept(reading, change.number) catch fault { fail blame(reading, fault) }
     accepted.push(next)
   }
 
@@ -309,7 +319,7 @@ fn check_reach(map: RegisterMap, accepted: [Accepted]) fails WriteError {
   claim succeeds == every each in accepted { can_write(map, each.setting) }
   claim if fails {
     fails :bad_change(bad) and any each in accepted {
-      each.setting.name == bad.name and is_out_of_reach(map, each.setting, bad.fault)
+      blames(bad, each.setting) and is_out_of_reach(map, each.setting, bad.fault)
     }
   }
 
@@ -321,13 +331,13 @@ fn check_reach(map: RegisterMap, accepted: [Accepted]) fails WriteError {
       at == accepted.size or ranges[i].last < accepted[at].start()
     }
 
-    if each.words.size > map.max_write_registers { fail blame(each.setting.name, :too_wide) }
+    if each.words.size > map.max_write_registers { fail blame(each.setting, :too_wide) }
 
     // As in `plan_bank`, only the first range that hasn't ended need be looked at.
     while next_range < ranges.size and ranges[next_range].last < each.start() { next_range += 1 }
 
     if ranges.get(next_range) is some(range) and range.first < each.end() {
-      fail blame(each.setting.name, :forbidden)
+      fail blame(each.setting, :forbidden)
     }
   }
 }
@@ -401,9 +411,7 @@ fn check_codes(requests: [WriteRequest]) fails WriteError {
 
   claim if fails {
     fails :bad_change(bad) and bad.fault is :missing_code and any request in requests {
-      any each in request.accepted {
-        each.setting.name == bad.name and may_be_absent(request, each)
-      }
+      any each in request.accepted { blames(bad, each.setting) and may_be_absent(request, each) }
     }
   }
 
@@ -414,13 +422,15 @@ fn check_codes(requests: [WriteRequest]) fails WriteError {
     for each in request.accepted {
       if each.setting.format is :flag(flag)
           and flag.missing.any(code => masks.can_leave(u16.wrap(code))) {
-        fail blame(each.setting.name, :missing_code)
+        fail blame(each.setting, :missing_code)
       }
     }
   }
 }
 
-fn blame(name: Str, fault: Fault) -> WriteError { :bad_change(BadChange { name, fault }) }
+fn blame(reading: Reading, fault: Fault) -> WriteError {
+  :bad_change(BadChange { name: reading.name, fault, is_flag: reading.is_flag() })
+}
 
 spec fn repeats_no_change(changes: [Change]) -> Bool {
   every j in 0..changes.size {
@@ -460,16 +470,22 @@ spec fn may_be_absent(request: WriteRequest, each: Accepted) -> Bool {
 spec fn is_at_fault(map: RegisterMap, changes: [Change], bad: BadChange) -> Bool {
   any j, change in changes {
     change.name == bad.name and match bad.fault {
-      :unknown_name => every reading in map.readings { reading.name != bad.name }
+      :unknown_name => not bad.is_flag
+        and every reading in map.readings { reading.name != bad.name }
       :given_twice => any i in 0..j { changes[i].name == bad.name }
+        and any reading in map.readings { blames(bad, reading) }
       else => any reading in map.readings {
-        reading.name == bad.name
+        blames(bad, reading)
           and (refuses(reading, change.number, bad.fault)
             or is_out_of_reach(map, reading, bad.fault)
             or (bad.fault is :missing_code and risks_code(map, changes, reading)))
       }
     }
   }
+}
+
+spec fn blames(bad: BadChange, reading: Reading) -> Bool {
+  bad.name == reading.name and bad.is_flag == (reading.format is :flag(_))
 }
 
 spec fn is_out_of_reach(map: RegisterMap, setting: Reading, fault: Fault) -> Bool {

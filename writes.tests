@@ -50,7 +50,8 @@ fn complaint(map: RegisterMap, pairs: [(Str, F64)]) -> Text {
 }
 
 fn expect_fault(map: RegisterMap, pairs: [(Str, F64)], name: Str, fault: Fault) {
-  expect set(map, pairs) fails :bad_change(bad) and bad == BadChange { name, fault }
+  is_flag = map.readings.any(reading => reading.name == name and reading.format is :flag(_))
+  expect set(map, pairs) fails :bad_change(bad) and bad == BadChange { name, fault, is_flag }
 }
 
 test "one setting, and its replies" {
@@ -548,10 +549,13 @@ test "changes fail exactly if a setting is too wide or forbidden, wherever the r
 
   var faults = List<BadChange>()
   for wish in wishes {
-    if wish.width > limit { faults.push(BadChange { name: wish.name, fault: :too_wide }) }
+    if wish.width > limit {
+      faults.push(BadChange { name: wish.name, fault: :too_wide, is_flag: false })
+    }
+
     for address in wish.address..wish.address + wish.width {
       if forbidden.any(range => range.bank is :holding and range.first <= address <= range.last) {
-        faults.push(BadChange { name: wish.name, fault: :forbidden })
+        faults.push(BadChange { name: wish.name, fault: :forbidden, is_flag: false })
       }
     }
   }

@@ -86,7 +86,7 @@ expect_set_error() {
 expect_set_error "set: can't set flock_age: it isn't writable" target 21.5 flock_age 30
 expect_set_error "set: can't set target: the number is outside its range, or would be once it's rounded" \
   target nan
-expect_set_error "set: can't set lights: its registers can't hold the number" target 21.5 lights 0.5
+expect_set_error "set: can't set lights: a flag takes only 1 or 0" target 21.5 lights 0.5
 expect_set_error "set: 21,5 isn't a number" ration 9 target 21,5
 expect_set_error "usage: set [NAME NUMBER]..." ration 9 target
 
