@@ -188,9 +188,6 @@ fn plan_bank(map: RegisterMap, bank: Bank, wanted: [Reading]) -> List<Request> f
 
     invariant every i in 0..done { can_fetch(map, readings[i]) }
     invariant every i in 0..done { fetches(requests, readings[i]) }
-    invariant every request in requests {
-      every reading in request.readings { lists(wanted, reading) }
-    }
 
     invariant every request in requests {
       done == readings.size or are_apart(map, request.readings[0], readings[done])

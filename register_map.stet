@@ -120,6 +120,7 @@ pub fn RegisterMap.check(self) fails BadMap {
       any i in 0..at { @readings[i].name == name }
     }
 
+    // So `names` has exactly the names that came before.
     invariant every i in 0..at { names.has(@readings[i].name) }
 
     reading.check()
