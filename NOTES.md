@@ -1,7 +1,7 @@
 # Notes
 
 ## Open questions
-None.
+- **Is it enough that a float's code of -999.9 is allowed as `-999.9f`?** We say yes. The compiler option behind rule 12 also refuses to round a double to a float, so with gcc, `LIST(float, -999.9)` doesn't compile until it has its `f`. The other way is for the library to take every scale and code as a double and check it, and then each `LIST(int64_t, …)` in your maps would have to change.
 
 ## Rules that must always hold
 1. No request reads or writes more registers than the device allows.
@@ -30,7 +30,7 @@ None.
 
 ### Polling
 - A request may read any address that the map doesn't forbid. For a controller that refuses unlisted addresses, the map has to forbid its gaps.
-- A plan has the fewest requests, which may not be the least time on the wire: readings at 0, 124 and 125 are fetched as 0-124 and 125. A request may also start or end inside a value that another request fetches whole.
+- A plan has the fewest requests, which may not be the least time on the wire: readings at 0, 124 and 125 are fetched as 0-124 and 125. A request may also start or end inside a value that another request fetches whole. Two flags of one register can come from different requests, if a wider reading is listed between them.
 - A reading that's too wide, or at a forbidden address, fails the plan only if it's wanted, so one map can serve houses with different modules.
 - Names are compared exactly. A name that's wanted twice is returned once, and wanting nothing gives no requests.
 - Requests for holding registers come before those for input registers. Requests and samples are in order of address, and readings at one address are in the map's order.

@@ -1,4 +1,5 @@
 # Reviews
+The owner has since settled every question below. NOTES.md and README.md say what holds today.
 
 ## 2027-01-09, at a0f7ede
 **No bug found.**
