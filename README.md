@@ -157,7 +157,7 @@ Names have to be UTF-8, and each enum has to be one of its constants. That's che
 - Every register that's written belongs to a setting that you named. Each of those is written whole, in one request, and no register is written twice.
 - A bit changes only if it's a flag that you named, or part of a number that you named.
 - Setting a number changes another number or text in the map only if the two have exactly the same registers.
-- No number outside a setting's range is accepted, unless the setting is a float and stores it, bit for bit, as it would an end of the range. Nor is a NaN or an infinity. An integer's value is still in the range once it's rounded.
+- No number outside a setting's range is accepted, unless the setting is a float and stores it, bit for bit, as it would an end of the range. A NaN or an infinity never is. An integer's value is still in the range once it's rounded.
 - A write never stores anything that no number in the setting's range would store.
 - An integer's or a float's registers hold your number, unscaled and rounded as NOTES.md says, with the right sign and word order. If a poll's reply has those registers, the setting comes back as exactly the value that you were told, and never as `absent`.
 - A flag takes only 1 or 0. The AND mask has a 0 at just the named bits, and the OR mask a 1 at just those to turn on.
@@ -169,7 +169,7 @@ Names have to be UTF-8, and each enum has to be one of its constants. That's che
 **Of a reply to a write:**
 - It's a confirmation exactly if its size, checksum, unit, function and address fit the request, and it repeats the request's value (function 6), count (16) or masks (22). A refusal gives its code, and is never taken for a confirmation.
 - Exception 4, 5 or 11 is never taken for a refusal or a confirmation.
-- A reply that's neither fails for the first thing that's wrong with it, in the same order as for a poll, and then as `wrong_confirmation` or as one of those three exceptions. If any one byte of a good reply is changed, it fails as `bad_checksum`.
+- A reply that neither confirms nor refuses fails for the first thing that's wrong with it, in the same order as for a poll, and then as `wrong_confirmation` or as one of those three exceptions. If any one byte of a good reply is changed, it fails as `bad_checksum`.
 
 **Of them all:** no map, number or reply can make the library overflow, index out of range or panic, apart from the aborts above. `plan`, `plan_writes`, `decode` and `check_reply` always finish.
 
