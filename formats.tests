@@ -1,18 +1,7 @@
-fn integer(
-  encoding: Encoding,
-  word_order: Order = :high_first,
-  scale: Scale = Scale {},
-  missing: [Int] = [],
-) -> Format {
-  :integer(Integer { encoding, word_order, scale, missing })
-}
+import ./builders { float, integer, text }
 
-fn float(word_order: Order = :high_first, missing: [F32] = []) -> Format {
-  :float(Float { word_order, missing })
-}
-
-fn text(words: [u16], byte_order: Order = :high_first) -> Value {
-  Format.text(Characters { registers: words.size, byte_order }).decode(words)
+fn decode_text(words: [u16], byte_order: Order = :high_first) -> Value {
+  text(words.size, byte_order).decode(words)
 }
 
 test "integers at the ends of their ranges" {
@@ -106,17 +95,17 @@ test "an absent module's status word raises no flags" {
 }
 
 test "text" {
-  expect text([0x4865, 0x6e73]) == :text("Hens")
-  expect text([0x6548, 0x736e], :low_first) == :text("Hens")
-  expect text([0x2041, 0x2042, 0x2020]) == :text(" A B")
-  expect text([0x4120, 0x00ff, 0x4242]) == :text("A")
-  expect text([0x41c2, 0xb043]) == :text("A°C")
-  expect text([0, 0]) == :text("")
-  expect text([0x2020, 0x2020]) == :text("")
-  expect text([0x4109, 0x0a20]) == :text("A\t\n")
-  expect text([0x0041, 0x4242], :low_first) == :text("A")
-  expect text([0x41c2]) == :garbled
-  expect text([0xffff, 0xffff]) == :garbled
+  expect decode_text([0x4865, 0x6e73]) == :text("Hens")
+  expect decode_text([0x6548, 0x736e], :low_first) == :text("Hens")
+  expect decode_text([0x2041, 0x2042, 0x2020]) == :text(" A B")
+  expect decode_text([0x4120, 0x00ff, 0x4242]) == :text("A")
+  expect decode_text([0x41c2, 0xb043]) == :text("A°C")
+  expect decode_text([0, 0]) == :text("")
+  expect decode_text([0x2020, 0x2020]) == :text("")
+  expect decode_text([0x4109, 0x0a20]) == :text("A\t\n")
+  expect decode_text([0x0041, 0x4242], :low_first) == :text("A")
+  expect decode_text([0x41c2]) == :garbled
+  expect decode_text([0xffff, 0xffff]) == :garbled
 }
 
 test "flaws" {

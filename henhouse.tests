@@ -1,17 +1,19 @@
-import ./formats { Characters, Flag, Format, Integer, Scale }
+import ./builders { device, flag, forbid, integer, read_only, text }
+import ./formats { Format, Scale }
 import ./helpers { answer }
 import ./request { Sample }
 
 fn span(name: Str, address: Int, registers: Int, bank: Bank = :holding) -> Reading {
-  Reading { name, bank, address, format: :text(Characters { registers }) }
+  read_only(name, address, text(registers), bank)
 }
 
-fn gap(first: Int, last: Int, bank: Bank = :holding) -> AddressRange {
-  AddressRange { bank, first, last }
-}
-
-fn device(max_registers: Int, readings: [Reading], forbidden: [AddressRange] = []) -> RegisterMap {
-  RegisterMap { unit: 7, max_registers, forbidden, readings }
+// A device that sends this many registers at once, and takes no writes.
+fn with_limit(
+  max_registers: Int,
+  readings: [Reading],
+  forbidden: [AddressRange] = [],
+) -> RegisterMap {
+  device(readings, forbidden, max_registers, max_write_registers: 0)
 }
 
 fn plan_all(map: RegisterMap) -> List<Request> {
@@ -28,110 +30,113 @@ fn reads(map: RegisterMap) -> List<(Int, Int, Int)> { plan_all(map).map(each => 
 
 test "a request reads through a gap, unless it's forbidden" {
   readings = [span("b", 9, 1), span("a", 2, 2)]
-  expect reads(device(125, readings)) == [(3, 2, 8)]
-  expect reads(device(125, readings, [gap(each(4, 8), 8)])) == [(3, 2, 2), (3, 9, 1)]
-  expect reads(device(125, readings, [gap(10, 20), gap(0, 1), gap(4, 8, :input)])) == [(3, 2, 8)]
+  expect reads(with_limit(125, readings)) == [(3, 2, 8)]
+  expect reads(with_limit(125, readings, [forbid(each(4, 8), 8)])) == [(3, 2, 2), (3, 9, 1)]
+  expect reads(with_limit(125, readings, [forbid(10, 20), forbid(0, 1), forbid(4, 8, :input)]))
+    == [(3, 2, 8)]
 }
 
 test "a value that would cross the limit goes whole into the next request" {
   readings = [span("a", 0, 1), span("b", 124, 2)]
-  expect reads(device(125, readings)) == [(3, 0, 1), (3, 124, 2)]
-  expect reads(device(125, [span("a", 1, 1), readings[1]])) == [(3, 1, 125)]
+  expect reads(with_limit(125, readings)) == [(3, 0, 1), (3, 124, 2)]
+  expect reads(with_limit(125, [span("a", 1, 1), readings[1]])) == [(3, 1, 125)]
 }
 
 test "values that overlap are each fetched whole" {
-  expect reads(device(2, [span("a", 0, 2), span("b", 1, 2)])) == [(3, 0, 2), (3, 1, 2)]
+  expect reads(with_limit(2, [span("a", 0, 2), span("b", 1, 2)])) == [(3, 0, 2), (3, 1, 2)]
 }
 
 test "the banks never share a request, and the last address can be read" {
   readings = [span("a", 65_535, 1, :input), span("b", 65_534, 2)]
-  expect reads(device(125, readings)) == [(3, 65_534, 2), (4, 65_535, 1)]
+  expect reads(with_limit(125, readings)) == [(3, 65_534, 2), (4, 65_535, 1)]
 }
 
 test "readings at one address are in the map's order, whatever their names and widths" {
-  map = device(4, [span("m", 5, 2), span("z", 5, 1), span("a", 5, 3), span("low", 4, 1)])
+  map = with_limit(4, [span("m", 5, 2), span("z", 5, 1), span("a", 5, 3), span("low", 4, 1)])
   expect plan(map, ["a", "z", "low", "m"]).map(each => each.names()) == [["low", "m", "z", "a"]]
 }
 
 test "the map's order also holds across requests, though a later reading would fit an earlier one" {
-  map = device(2, [span("m", 1, 1), span("z", 1, 2), span("a", 1, 1), span("low", 0, 1)])
+  map = with_limit(2, [span("m", 1, 1), span("z", 1, 2), span("a", 1, 1), span("low", 0, 1)])
   expect plan_all(map).map(each => each.names()) == [["low", "m"], ["z", "a"]]
 }
 
 // A sort may treat a short list differently from a long one.
 test "a long map keeps its order at each address" {
-  map = device(125, List.filled_by(600, i => span("r{i * 77 % 600}", i * 7 % 5, 1 + i % 3)))
+  map = with_limit(125, List.filled_by(600, i => span("r{i * 77 % 600}", i * 7 % 5, 1 + i % 3)))
   names = map.readings.map(reading => reading.name).reversed()
   expect returned_names(plan(map, names)) == names_in_order(map, names)
 }
 
 test "only what's wanted is fetched, once" {
-  map = device(
+  map = with_limit(
     4,
     [span("a", 0, 1), span("b", 1, 1), span("wide", 2, 9), span("c", 20, 1)],
-    [gap(20, 20)],
+    [forbid(20, 20)],
   )
   expect plan(map, []).is_empty()
   expect plan(map, ["b", "b"]).map(each => (on_wire(each), each.names())) == [((3, 1, 1), ["b"])]
 }
 
 test "a reading that can't be fetched fails the plan" {
-  map = device(4, [span("a", 0, 1), span("wide", 1, 5), span("c", 20, 3)], [gap(21, 21)])
+  map = with_limit(4, [span("a", 0, 1), span("wide", 1, 5), span("c", 20, 3)], [forbid(21, 21)])
   expect plan(map, ["a", "A"]) fails :unknown_name("A")
   expect plan(map, ["a", "wide"]) fails :too_wide("wide")
   expect plan(map, ["a", "c"]) fails :forbidden("c")
-  expect plan(device(0, []), []) fails :bad_map(:bad_limit)
+  expect plan(with_limit(0, []), []) fails :bad_map(:bad_limit)
   expect plan_error_text(:forbidden("c")) == "c is at a forbidden address"
 }
 
-fn complaint(map: RegisterMap, wanted: [Text] = []) -> Text {
+fn poll_complaint(map: RegisterMap, wanted: [Text] = []) -> Text {
   _ = plan(map, wanted) catch problem { return plan_error_text(problem) }
   "no complaint"
 }
 
 test "the log says which wanted reading can't be fetched, and why" {
-  map = device(4, [span("a", 0, 1), span("wide", 1, 5), span("c", 20, 3)], [gap(21, 21)])
-  expect complaint(map, ["a", "foxes"]) == "the map has no reading named foxes"
-  expect complaint(map, ["a", "wide"]) == "wide has more registers than the device sends at once"
-  expect complaint(map, ["a", "c"]) == "c is at a forbidden address"
+  map = with_limit(4, [span("a", 0, 1), span("wide", 1, 5), span("c", 20, 3)], [forbid(21, 21)])
+  expect poll_complaint(map, ["a", "foxes"]) == "the map has no reading named foxes"
+  expect poll_complaint(map, ["a", "wide"])
+    == "wide has more registers than the device sends at once"
+  expect poll_complaint(map, ["a", "c"]) == "c is at a forbidden address"
 }
 
 test "the log says where a map's mistake is, though nothing is wanted" {
   a = span("a", 0, 1)
-  expect complaint(RegisterMap { ..device(4, [a]), unit: 0 })
+  expect poll_complaint(RegisterMap { ..with_limit(4, [a]), unit: 0 })
     == "bad register map: the unit isn't from 1 to 247"
-  expect complaint(device(126, [a])) == "bad register map: max_registers isn't from 1 to 125"
-  expect complaint(device(4, [a], [gap(5, 6), gap(9, 8), gap(7, 7)]))
+  expect poll_complaint(with_limit(126, [a]))
+    == "bad register map: max_registers isn't from 1 to 125"
+  expect poll_complaint(with_limit(4, [a], [forbid(5, 6), forbid(9, 8), forbid(7, 7)]))
     == "bad register map: forbidden[1] is backward, or outside 0 to 65535"
-  expect complaint(device(4, [span("b", 1, 1), a, a]))
+  expect poll_complaint(with_limit(4, [span("b", 1, 1), a, a]))
     == "bad register map: two readings are named a"
-  expect complaint(device(4, [a, span("b", 65_535, 2)]))
+  expect poll_complaint(with_limit(4, [a, span("b", 65_535, 2)]))
     == "bad register map: b has a register outside 0 to 65535"
 }
 
 fn complaint_about(format: Format) -> Text {
-  complaint(device(4, [span("a", 0, 1), Reading { ..span("b", 1, 1), format }]))
+  poll_complaint(with_limit(4, [span("a", 0, 1), read_only("b", 1, format)]))
 }
 
 test "the log says what's wrong with a format" {
-  expect complaint_about(:integer(Integer { encoding: :int16, scale: Scale { divisor: 0 } }))
+  expect complaint_about(integer(:int16, scale: Scale { divisor: 0 }))
     == "bad register map: b has a multiplier or a divisor of 0"
-  expect complaint_about(:integer(Integer { encoding: :int16, missing: [0x1_0000] }))
+  expect complaint_about(integer(:int16, missing: [0x1_0000]))
     == "bad register map: b has a missing-value code that its registers can't hold"
-  expect complaint_about(:flag(Flag { bit: 16 }))
-    == "bad register map: b has a bit that isn't from 0 to 15"
-  expect complaint_about(:text(Characters { registers: 0 }))
-    == "bad register map: b is a text of less than one register"
+  expect complaint_about(flag(16)) == "bad register map: b has a bit that isn't from 0 to 15"
+  expect complaint_about(text(0)) == "bad register map: b is a text of less than one register"
 }
 
 test "a short forbidden range inside a long one doesn't hide it" {
-  expect plan_all(device(9, [span("a", 50, 1)], [gap(2, 3), gap(0, 99)])) fails :forbidden("a")
+  expect plan_all(
+    with_limit(9, [span("a", 50, 1)], [forbid(2, 3), forbid(0, 99)])
+  ) fails :forbidden("a")
 }
 
 test "a poll, from names to values" {
-  eggs = Reading { ..span("eggs", 300, 2), format: :integer(Integer { encoding: :uint32 }) }
-  fan = Reading { ..span("fan", 5, 1, :input), format: :flag(Flag { bit: 2 }) }
-  replies = plan(device(125, [fan, eggs]), ["fan", "eggs"])
+  eggs = read_only("eggs", 300, integer(:uint32))
+  fan = read_only("fan", 5, flag(2), :input)
+  replies = plan(with_limit(125, [fan, eggs]), ["fan", "eggs"])
     .map(each => each.decode(answer(each.frame(), (_, address) => u16(address))))
   expect replies == [
     :samples([Sample { name: "eggs", value: :measurement(300.0 * 65_536.0 + 301.0) }]),
@@ -151,8 +156,8 @@ fn small_device(limit: Limit, patches: [Patch], gaps: [Patch]) -> RegisterMap {
   })
 
   ranges =
-    gaps.first_items(3).map(each => gap(each.address, each.address + each.width - 1, each.bank))
-  device(limit, readings, ranges)
+    gaps.first_items(3).map(each => forbid(each.address, each.address + each.width - 1, each.bank))
+  with_limit(limit, readings, ranges)
 }
 
 fn is_allowed(map: RegisterMap, bank: Bank, start: Int, count: Int) -> Bool {
@@ -166,10 +171,10 @@ fn is_allowed(map: RegisterMap, bank: Bank, start: Int, count: Int) -> Bool {
 }
 
 fn is_inside(reading: Reading, bank: Bank, start: Int, count: Int) -> Bool {
-  :text(text) = reading.format else panic("a small device only has spans")
+  :text(characters) = reading.format else panic("a small device only has spans")
   reading.bank == bank
     and start <= reading.address
-    and reading.address + text.registers <= start + count
+    and reading.address + characters.registers <= start + count
 }
 
 // Tries every combination of allowed requests. A set of readings is a number with a bit for each.

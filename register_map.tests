@@ -1,10 +1,8 @@
-import ./formats { Characters, Flag, Float, Integer }
+import ./builders { flag, float, integer, read_only, setting, text, writable_flag }
 
 const empty = RegisterMap { unit: 1, max_registers: 125, readings: [] }
 
-fn counter(name: Str, address: Int) -> Reading {
-  Reading { name, bank: :holding, address, format: :integer(Integer { encoding: :uint32 }) }
-}
+fn counter(name: Str, address: Int) -> Reading { read_only(name, address, integer(:uint32)) }
 
 fn check_readings(readings: [Reading]) { RegisterMap { ..empty, readings }.check() }
 
@@ -35,10 +33,8 @@ test "all of a reading's registers need an address" {
     "eggs"
   )
 
-  endless = Format.text(Characters { registers: Int.max_value() })
-  expect check_readings([Reading { ..counter("model", 1), format: endless }]) fails :bad_address(
-    "model"
-  )
+  endless = read_only("model", 1, text(Int.max_value()))
+  expect check_readings([endless]) fails :bad_address("model")
 }
 
 test "readings may share registers, but not a name" {
@@ -51,18 +47,14 @@ test "readings may share registers, but not a name" {
 }
 
 test "a flawed format is reported with its reading's name" {
-  alarm = Reading { ..counter("alarm", 0), format: :flag(Flag { bit: 16 }) }
+  alarm = read_only("alarm", 0, flag(16))
   problem = BadMap.bad_format(BadFormat { name: "alarm", flaw: :bad_bit })
   expect check_readings([alarm]) fails :bad_format(BadFormat { name: "alarm", flaw: :bad_bit })
   expect "{problem}" == "alarm has a bit that isn't from 0 to 15"
 }
 
-fn setting(name: Str, address: Int, lowest: F64 = 0.0, highest: F64 = 9.0) -> Reading {
-  Reading { ..counter(name, address), writable: ValueRange { lowest, highest } }
-}
-
-fn flag(name: Str, address: Int, bit: Int) -> Reading {
-  Reading { ..setting(name, address, 0.0, 1.0), format: :flag(Flag { bit }) }
+fn writable_counter(name: Str, address: Int) -> Reading {
+  setting(name, address, integer(:uint32), 0.0, 9.0)
 }
 
 fn check_settings(readings: [Reading], max_write_registers: Int = 2) {
@@ -70,29 +62,32 @@ fn check_settings(readings: [Reading], max_write_registers: Int = 2) {
 }
 
 test "the write limit matters only if there's a setting" {
-  check_settings([setting("ration", 0)], each(1, 123))
+  check_settings([writable_counter("ration", 0)], each(1, 123))
   limit = each(-1, 0, 124)
   check_settings([counter("eggs", 0)], limit)
-  expect check_settings([counter("eggs", 0), setting("ration", 2)], limit) fails :bad_write_limit
+  expect check_settings(
+    [counter("eggs", 0), writable_counter("ration", 2)],
+    limit,
+  ) fails :bad_write_limit
 }
 
 test "only a number or a flag in the holding registers can be writable" {
-  ration = setting("ration", 0)
-  check_settings([Reading { ..ration, format: :float(Float {}) }])
-  check_settings([flag("ration", 0, 0)])
+  ration = writable_counter("ration", 0)
+  check_settings([Reading { ..ration, format: float() }])
+  check_settings([writable_flag("ration", 0, 0)])
 
   bad = each(
     Reading { ..ration, bank: :input },
-    Reading { ..flag("ration", 0, 0), bank: :input },
-    Reading { ..ration, format: :text(Characters { registers: 1 }) },
+    Reading { ..writable_flag("ration", 0, 0), bank: :input },
+    Reading { ..ration, format: text(1) },
   )
   expect check_settings([bad]) fails :cannot_be_writable("ration")
 }
 
 test "a setting's range may be one number, but not backward or endless" {
   check_settings([
-    setting("one", 0, 7.0, 7.0),
-    setting("all", 2, -F64.max_value(), F64.max_value()),
+    setting("one", 0, integer(:uint32), 7.0, 7.0),
+    setting("all", 2, integer(:uint32), -F64.max_value(), F64.max_value()),
   ])
 
   (lowest, highest) = each(
@@ -102,33 +97,35 @@ test "a setting's range may be one number, but not backward or endless" {
     (F64.nan(), 0.0),
     (0.0, F64.nan()),
   )
-  expect check_settings([setting("ration", 0, lowest, highest)]) fails :bad_value_range("ration")
+  expect check_settings([
+    setting("ration", 0, integer(:uint32), lowest, highest),
+  ]) fails :bad_value_range("ration")
 }
 
 test "a setting may share its registers with a reading, but none with another setting" {
-  others = [counter("eggs", 10), setting("a", 10), setting("above", 12), counter("feed", 12)]
-  check_settings(others + [setting("below", 8)])
-  expect check_settings(others + [setting("b", each(9, 10, 11))]) fails :shared_register(Overlap {
-    first: "a",
-    second: "b",
-  })
-}
-
-fn text(name: Str, address: Int, registers: Int) -> Reading {
-  Reading { ..counter(name, address), format: :text(Characters { registers }) }
+  others = [
+    counter("eggs", 10),
+    writable_counter("a", 10),
+    writable_counter("above", 12),
+    counter("feed", 12),
+  ]
+  check_settings(others + [writable_counter("below", 8)])
+  expect check_settings(others + [writable_counter("b", each(9, 10, 11))]) fails :shared_register(
+    Overlap { first: "a", second: "b" }
+  )
 }
 
 test "a reading is held against each writable number that it reaches, wherever that's listed" {
-  short = Reading { ..setting("short", 9), format: :integer(Integer { encoding: :int16 }) }
-  float = Reading { ..setting("float", 3), format: :float(Float {}) }
-  settings: List<Reading> = [short, setting("long", 5), flag("fan", 1, 0), float]
+  short = setting("short", 9, integer(:int16), 0.0, 9.0)
+  single = setting("float", 3, float(), 0.0, 9.0)
+  settings: List<Reading> = [short, writable_counter("long", 5), writable_flag("fan", 1, 0), single]
   numbers: List<(Text, List<Int>)> = [("float", [3, 4]), ("long", [5, 6]), ("short", [9])]
 
   (address, size) = (each(0..12), each(1..12))
   registers = List.filled_by(size, i => address + i)
   spoilers = numbers.filter(((_, own)) => own != registers and own.any(at => registers.has(at)))
 
-  readings = settings + [text("model", address, size)]
+  readings = settings + [read_only("model", address, text(size))]
   if spoilers.is_empty() {
     check_settings(readings)
   } else {
@@ -138,24 +135,31 @@ test "a reading is held against each writable number that it reaches, wherever t
 }
 
 test "a writable flag needs a write limit and a sound range, as a number does" {
-  expect check_settings([flag("fan", 0, 0)], each(0, 124)) fails :bad_write_limit
-  backward = Reading { ..flag("fan", 0, 0), writable: ValueRange { lowest: 1.0, highest: 0.0 } }
+  expect check_settings([writable_flag("fan", 0, 0)], each(0, 124)) fails :bad_write_limit
+  backward = setting("fan", 0, flag(0), 1.0, 0.0)
   expect check_settings([backward]) fails :bad_value_range("fan")
 }
 
 test "writable flags may share a register, but not a bit" {
-  flags = List.filled_by(32, i => flag("f{i}", 10 + i % 2, i / 2))
-  check_settings(flags + [Reading { ..flag("polled", 10, 0), writable: none }, counter("all", 10)])
+  flags = List.filled_by(32, i => writable_flag("f{i}", 10 + i % 2, i / 2))
+  check_settings(flags + [read_only("polled", 10, flag(0)), counter("all", 10)])
 
   i = each(0..32)
-  expect check_settings(flags + [flag("again", 10 + i % 2, i / 2)]) fails :shared_bit(both)
+  expect check_settings(flags + [writable_flag("again", 10 + i % 2, i / 2)]) fails :shared_bit(both)
     and both == Overlap { first: "f{i}", second: "again" }
 }
 
 test "a writable flag can't be in either register of a writable number" {
-  check_settings([flag("below", 9, 15), setting("ration", 10), flag("above", 12, 0)])
+  check_settings([
+    writable_flag("below", 9, 15),
+    writable_counter("ration", 10),
+    writable_flag("above", 12, 0),
+  ])
 
-  pair: List<Reading> = [flag("fan", each(10, 11), each(0, 15)), setting("ration", 10)]
+  pair: List<Reading> = [
+    writable_flag("fan", each(10, 11), each(0, 15)),
+    writable_counter("ration", 10),
+  ]
   readings = each(pair, pair.reversed())
   expect check_settings(readings) fails :shared_register(both)
     and both == Overlap { first: readings[0].name, second: readings[1].name }

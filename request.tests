@@ -1,19 +1,16 @@
-import ./formats { Characters, Flag, Format, Integer, Scale }
+import ./builders { flag, integer, read_only, text }
+import ./formats { Scale }
 import ./helpers { with_checksum }
 
-fn input(name: Str, address: Int, format: Format) -> Reading {
-  Reading { name, bank: :input, address, format }
-}
-
 fn example() -> Request {
-  tenths = Integer { encoding: :int16, scale: Scale { divisor: 10 }, missing: [0x8000] }
+  tenths = integer(:int16, scale: Scale { divisor: 10 }, missing: [0x8000])
   readings = [
-    input("inside", 100, :integer(tenths)),
-    input("outside", 101, :integer(tenths)),
-    input("eggs", 103, :integer(Integer { encoding: :uint32, word_order: :low_first })),
-    input("fan", 105, :flag(Flag { bit: 0 })),
-    input("alarm", 105, :flag(Flag { bit: 9 })),
-    input("house", 106, :text(Characters { registers: 1 })),
+    read_only("inside", 100, tenths, :input),
+    read_only("outside", 101, tenths, :input),
+    read_only("eggs", 103, integer(:uint32, :low_first), :input),
+    read_only("fan", 105, flag(0), :input),
+    read_only("alarm", 105, flag(9), :input),
+    read_only("house", 106, text(1), :input),
   ]
 
   Request(Query { unit: 9, bank: :input, start: 100, count: 7 }, readings)

@@ -1,20 +1,16 @@
-import ./formats { Encoding, Flag, Float, Format, Integer, Order, Scale }
-import ./register_map { ValueRange }
+import ./builders { flag, float, integer, read_only, setting }
+import ./formats { Encoding, Order, Scale }
 
-fn setting(format: Format, lowest: F64, highest: F64) -> Reading {
-  Reading {
-    name: "s",
-    bank: :holding,
-    address: 0,
-    format,
-    writable: ValueRange { lowest, highest },
-  }
+fn ranged(format: Format, lowest: F64, highest: F64) -> Reading {
+  setting("s", 0, format, lowest, highest)
 }
 
-const tenths = Integer { encoding: :int16, scale: Scale { divisor: 10 } }
+fn tenths(missing: [Int] = []) -> Format {
+  integer(:int16, scale: Scale { divisor: 10 }, missing: missing)
+}
 
 test "both ends of a range are accepted, and nothing that would be stored beyond them" {
-  target = setting(each(Format.integer(tenths), Format.float(Float {})), 15.0, 32.0)
+  target = ranged(each(tenths(), float()), 15.0, 32.0)
   expect accept(target, 15.0).value == 15.0
   expect accept(target, 32.0).value == 32.0
 
@@ -25,30 +21,30 @@ test "both ends of a range are accepted, and nothing that would be stored beyond
 
 test "only a float takes a number outside its range that rounds to an end" {
   (number, end) = each((15.0.nextafter(0.0), 15.0), (32.0.nextafter(99.0), 32.0))
-  expect accept(setting(:float(Float {}), 15.0, 32.0), number).value == end
-  expect accept(setting(:integer(tenths), 15.0, 32.0), number) fails :out_of_range
-  expect accept(setting(:flag(Flag { bit: 0 }), 0.0, 1.0), -5e-324) fails :out_of_range
+  expect accept(ranged(float(), 15.0, 32.0), number).value == end
+  expect accept(ranged(tenths(), 15.0, 32.0), number) fails :out_of_range
+  expect accept(ranged(flag(0), 0.0, 1.0), -5e-324) fails :out_of_range
 }
 
 test "a float is held against the ends bit for bit, and only against those that it can store" {
-  from_zero = setting(:float(Float {}), 0.0, 1e300)
+  from_zero = ranged(float(), 0.0, 1e300)
   expect accept(from_zero, each(-1e-60, 2e300, F64.infinity())) fails :out_of_range
-  expect accept(setting(:float(Float {}), -1.0, 0.0), 1e-60).words == [0, 0]
+  expect accept(ranged(float(), -1.0, 0.0), 1e-60).words == [0, 0]
 }
 
 test "a number that stands for an end is still never stored as a missing-value code" {
-  alarm = setting(:float(Float { missing: [25.1] }), 5.0, 25.1)
+  alarm = ranged(float(missing: [25.1]), 5.0, 25.1)
   expect accept(alarm, each(25.1, 25.100000381469727)) fails :missing_code
 }
 
 test "an integer can't round out of either end of its range" {
-  narrow = setting(:integer(tenths), 15.04, 15.16)
+  narrow = ranged(tenths(), 15.04, 15.16)
   expect accept(narrow, 15.14).value == 15.1
   expect accept(narrow, each(15.04, 15.16)) fails :out_of_range
 }
 
 test "a float may round out of its range" {
-  expect accept(setting(:float(Float {}), 5.0, 25.1), 25.1).value == 25.100000381469727
+  expect accept(ranged(float(), 5.0, 25.1), 25.1).value == 25.100000381469727
 }
 
 // With no encoding, it's a float. The ends are in thousandths, which few floats are.
@@ -62,13 +58,13 @@ test "whatever a setting is set to, the value that it polls as can be written ba
 ) {
   if multiplier == 0 or divisor == 0 { return }
   scale = Scale { multiplier, offset, divisor }
-  format: Format = match encoding {
-    some(whole) => :integer(Integer { encoding: whole, word_order, scale })
-    none => :float(Float { word_order, scale })
+  format = match encoding {
+    some(whole) => integer(whole, word_order, scale)
+    none => float(word_order, scale)
   }
 
   numbers = thousandths.sorted().map(n => F64(n) / 1000.0)
-  drawn = setting(format, numbers[0], numbers[2])
+  drawn = ranged(format, numbers[0], numbers[2])
   for number in numbers {
     saved = accept(drawn, number) catch fault {
       expect format is :integer(_) and fault is :does_not_fit | :out_of_range
@@ -87,35 +83,35 @@ test "whatever a setting is set to, the value that it polls as can be written ba
 // float.
 test "an end can't always be written back if the offset cancels nearly all of it" {
   scale = Scale { multiplier: -9, offset: -121_082_334, divisor: -1713 }
-  odd = setting(:float(Float { scale }), 0.0, 70_684.375)
+  odd = ranged(float(scale: scale), 0.0, 70_684.375)
   saved = accept(odd, 70_684.375)
   expect odd.format.encode(saved.value) != saved.words
   expect accept(odd, saved.value) fails :out_of_range
 }
 
 test "a range that's wider than the registers doesn't make a number fit" {
-  expect accept(setting(:integer(tenths), -1e300, 1e300), 3276.8) fails :does_not_fit
-  expect accept(setting(:float(Float {}), -1e300, 1e300), -1e39) fails :does_not_fit
+  expect accept(ranged(tenths(), -1e300, 1e300), 3276.8) fails :does_not_fit
+  expect accept(ranged(float(), -1e300, 1e300), -1e39) fails :does_not_fit
 }
 
 test "an integer is never stored as a missing-value code, however that's written" {
-  short = setting(:integer(Integer { ..tenths, missing: [7, each(-1, 0xffff)] }), -5.0, 5.0)
+  short = ranged(tenths(missing: [7, each(-1, 0xffff)]), -5.0, 5.0)
   expect accept(short, each(-0.1, -0.05, 0.7)) fails :missing_code
   expect accept(short, -0.04).words == [0]
 
-  swapped = Integer { encoding: :uint32, word_order: :low_first, missing: [0x1_0000] }
-  expect accept(setting(:integer(swapped), 0.0, 1e6), 65_536.0) fails :missing_code
-  expect accept(setting(:integer(swapped), 0.0, 1e6), 1.0).words == [1, 0]
+  swapped = integer(:uint32, :low_first, missing: [0x1_0000])
+  expect accept(ranged(swapped, 0.0, 1e6), 65_536.0) fails :missing_code
+  expect accept(ranged(swapped, 0.0, 1e6), 1.0).words == [1, 0]
 }
 
 test "a float is never stored as a missing-value code, even by rounding" {
-  alarm = setting(:float(Float { missing: [-999.9, 0.0] }), -1000.0, 1000.0)
+  alarm = ranged(float(missing: [-999.9, 0.0]), -1000.0, 1000.0)
   expect accept(alarm, each(-999.9, -999.900001, 0.0, 1e-60)) fails :missing_code
   expect accept(alarm, -0.0).words == [0x8000, 0]
 }
 
 test "a flag takes only 0 and 1, however wide its range is, and nothing is rounded" {
-  lights = setting(:flag(Flag { bit: each(0, 15) }), -9.0, 9.0)
+  lights = ranged(flag(each(0, 15)), -9.0, 9.0)
   expect accept(lights, 0.0).value == 0.0 and accept(lights, 1.0).value == 1.0
   for number in [-1.0, 5e-324, 0.5, 1.0.nextafter(0.0), 1.0.nextafter(2.0), 2.0] {
     expect accept(lights, number) fails :does_not_fit
@@ -123,6 +119,6 @@ test "a flag takes only 0 and 1, however wide its range is, and nothing is round
 }
 
 test "a reading with no range isn't writable" {
-  age = Reading { ..setting(:integer(tenths), 0.0, 9.0), writable: none }
+  age = read_only("age", 0, tenths())
   expect accept(age, 1.0) fails :not_writable
 }

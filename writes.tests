@@ -1,34 +1,25 @@
 import codec
-import ./formats { Characters, Encoding, Flag, Float, Format, Integer, Order, Scale, Value }
+import ./builders { device, flag, float, forbid, integer, read_only, setting, text, writable_flag }
+import ./formats { Encoding, Order, Scale, Value }
 import ./helpers { answer, confirmation, masked, written }
 import ./register_map { Overlap, ValueRange }
-import ./request { Sample, bad_reply_text }
-import ./rtu { BadReply }
-
-fn setting(name: Str, address: Int, format: Format, lowest: F64, highest: F64) -> Reading {
-  Reading { name, bank: :holding, address, format, writable: ValueRange { lowest, highest } }
-}
-
-fn integer(encoding: Encoding, scale: Scale = Scale {}, missing: [Int] = []) -> Format {
-  :integer(Integer { encoding, word_order: :low_first, scale, missing })
-}
+import ./request { Sample }
 
 fn house(max_write_registers: Int = 3) -> RegisterMap {
-  tenths = integer(:int16, Scale { divisor: 10 })
-  from_fahrenheit = integer(:int16, Scale { multiplier: 5, offset: -160, divisor: 9 })
+  tenths = integer(:int16, scale: Scale { divisor: 10 })
+  from_fahrenheit = integer(:int16, scale: Scale { multiplier: 5, offset: -160, divisor: 9 })
   readings = [
     setting("target", 10, tenths, 15.0, 32.0),
     setting("night_offset", 11, tenths, -5.0, 5.0),
-    setting("ration", 12, integer(:uint32, Scale { divisor: 100 }), 0.0, 5000.0),
-    setting("ammonia_alarm", 15, :float(Float {}), 5.0, 25.1),
+    setting("ration", 12, integer(:uint32, :low_first, Scale { divisor: 100 }), 0.0, 5000.0),
+    setting("ammonia_alarm", 15, float(), 5.0, 25.1),
     setting("heater", 20, integer(:uint16), 0.0, 100.0),
     setting("brooder", 30, from_fahrenheit, 15.0, 21.0),
     setting("airflow", 40, integer(:uint16, missing: [9999]), 0.0, 70_000.0),
-    Reading { name: "flock_age", bank: :holding, address: 50, format: integer(:uint16) },
+    read_only("flock_age", 50, integer(:uint16)),
   ]
 
-  forbidden = [AddressRange { bank: :holding, first: 20, last: 20 }]
-  RegisterMap { unit: 17, max_registers: 125, forbidden, readings, max_write_registers }
+  device(readings, [forbid(20, 20)], max_registers: 125, max_write_registers: max_write_registers)
 }
 
 fn set(map: RegisterMap, pairs: [(Str, F64)]) -> List<WriteRequest> fails WriteError {
@@ -44,7 +35,7 @@ fn shown(requests: [WriteRequest]) -> List<Text> {
   })
 }
 
-fn complaint(map: RegisterMap, pairs: [(Str, F64)]) -> Text {
+fn write_complaint(map: RegisterMap, pairs: [(Str, F64)]) -> Text {
   _ = set(map, pairs) catch problem { return write_error_text(problem) }
   "no complaint"
 }
@@ -122,10 +113,17 @@ test "one bad change fails them all, and is the one that's named" {
 
 test "no changes give no requests" { expect set(house(), []).is_empty() }
 
+// A mistake fails every plan, whether it asks for all of the map or for nothing.
 fn expect_mistake(map: RegisterMap, mistake: BadMap) {
-  expect plan(map, ["flock_age"]) fails :bad_map(found) and found == mistake
-  expect set(map, [("airflow", 1.0)]) fails :bad_map(problem) and problem == mistake
-  expect set(map, []) fails :bad_map(_)
+  for names in [map.readings.map(reading => reading.name), []] {
+    changes = names.map(name => Change { name, number: 1.0 })
+    expect plan(map, names) fails :bad_map(found) and found == mistake
+    expect plan_writes(map, changes) fails :bad_map(problem) and problem == mistake
+  }
+
+  // It also comes before a name that the map doesn't have.
+  expect plan(map, ["foxes"]) fails :bad_map(found) and found == mistake
+  expect set(map, [("foxes", 1.0)]) fails :bad_map(problem) and problem == mistake
 }
 
 test "a mistake in the settings fails a poll as well as a write" {
@@ -151,35 +149,32 @@ test "a map with no settings needs no write limit, and polls the same" {
 }
 
 test "the log says which change can't be made, and why" {
-  expect complaint(house(0), []) == "bad register map: max_write_registers isn't from 1 to 123"
-  expect complaint(house(), [("foxes", 0.0)]) == "can't set foxes: the map has no such name"
-  expect complaint(house(), [("flock_age", 1.0)]) == "can't set flock_age: it isn't writable"
-  expect complaint(house(), [("ration", 1.0), ("ration", 2.0)])
+  expect write_complaint(house(0), [])
+    == "bad register map: max_write_registers isn't from 1 to 123"
+  expect write_complaint(house(), [("foxes", 0.0)]) == "can't set foxes: the map has no such name"
+  expect write_complaint(house(), [("flock_age", 1.0)]) == "can't set flock_age: it isn't writable"
+  expect write_complaint(house(), [("ration", 1.0), ("ration", 2.0)])
     == "can't set ration: it's given twice"
-  expect complaint(house(1), [("ration", 1.0)])
+  expect write_complaint(house(1), [("ration", 1.0)])
     == "can't set ration: it has more registers than the device takes in one write"
-  expect complaint(house(), [("heater", 1.0)]) == "can't set heater: it's at a forbidden address"
-  expect complaint(house(), [("brooder", 21.0)])
+  expect write_complaint(house(), [("heater", 1.0)])
+    == "can't set heater: it's at a forbidden address"
+  expect write_complaint(house(), [("brooder", 21.0)])
     == "can't set brooder: the number is outside its range, or would be once it's rounded"
-  expect complaint(house(), [("airflow", 65_536.0)])
+  expect write_complaint(house(), [("airflow", 65_536.0)])
     == "can't set airflow: its registers can't hold the number"
-  expect complaint(house(), [("airflow", 9999.0)])
+  expect write_complaint(house(), [("airflow", 9999.0)])
     == "can't set airflow: the number would be stored as a missing-value code"
 }
 
 test "only a forbidden holding register stops a write, at either end of a setting" {
-  forbidding = [
-    AddressRange { bank: :holding, first: 14, last: 14 },
-    AddressRange { bank: :input, first: 0, last: 99 },
-    AddressRange { bank: :holding, first: 2, last: 11 },
-    AddressRange { bank: :holding, first: 3, last: 4 },
-  ]
+  forbidding = [forbid(14, 14), forbid(0, 99, :input), forbid(2, 11), forbid(3, 4)]
   map = RegisterMap { ..house(), forbidden: forbidding }
   expect set(map, [("ration", 1.0), ("ammonia_alarm", 9.0)]).size == 2
   expect_fault(map, [("night_offset", 1.0)], "night_offset", :forbidden)
 
   address = each(12, 13)
-  half = AddressRange { bank: :holding, first: address, last: address }
+  half = forbid(address, address)
   expect_fault(
     RegisterMap { ..map, forbidden: forbidding + [half] },
     [("ration", 1.0)],
@@ -206,20 +201,16 @@ test "the write limit is apart from the read limit" {
   expect plan(map, ["ration"]) fails :too_wide("ration")
 }
 
-fn flag(name: Str, address: Int, bit: Int, missing: [Int] = []) -> Reading {
-  setting(name, address, :flag(Flag { bit, missing }), 0.0, 1.0)
-}
-
 fn flag_house(max_write_registers: Int = 3) -> RegisterMap {
-  tenths = integer(:int16, Scale { divisor: 10 })
+  tenths = integer(:int16, scale: Scale { divisor: 10 })
   readings = [
     setting("target", 10, tenths, 15.0, 32.0),
-    flag("feeder", 11, 3),
-    flag("lights", 11, 0),
-    Reading { ..flag("door_open", 11, 8), writable: none },
+    writable_flag("feeder", 11, 3),
+    writable_flag("lights", 11, 0),
+    read_only("door_open", 11, flag(8)),
     setting("night_offset", 12, tenths, -5.0, 5.0),
-    setting("alarm_reset", 13, :flag(Flag { bit: 15 }), 1.0, 1.0),
-    flag("heater_on", 20, 0),
+    setting("alarm_reset", 13, flag(15), 1.0, 1.0),
+    writable_flag("heater_on", 20, 0),
   ]
 
   RegisterMap { ..house(max_write_registers), readings }
@@ -287,7 +278,7 @@ test "one bad flag fails every change, and is the one that's named" {
 
 fn with_codes_for_lights(missing: [Int]) -> RegisterMap {
   var map = flag_house()
-  map.readings[2] = flag("lights", 11, 0, missing)
+  map.readings[2] = writable_flag("lights", 11, 0, missing)
   map
 }
 
@@ -316,29 +307,22 @@ test "the codes of a flag that isn't named don't stop another" {
 
 test "two writable flags on one bit, or one in the input registers, are a mistake in the map" {
   var same_bit = flag_house(), in_input = flag_house()
-  same_bit.readings[1] = flag("feeder", 11, 0)
+  same_bit.readings[1] = writable_flag("feeder", 11, 0)
   expect_mistake(same_bit, :shared_bit(Overlap { first: "feeder", second: "lights" }))
   in_input.readings[2].bank = :input
   expect_mistake(in_input, :cannot_be_writable("lights"))
 }
 
-fn reason(request: WriteRequest, hex: Str) -> BadReply {
-  reply = request.check_reply(bytes(hex)) catch problem { return problem }
-  panic("{hex} was taken for {reply}")
-}
-
-test "exceptions 4, 5 and 11 to a write are bad replies, each with its own reason and name" {
+test "exceptions 4, 5 and 11 to a write are bad replies, each with its own reason" {
   target = set(house(), [("target", 21.5)])[0]
-  failure = reason(target, "11 86 04 42 66")
-  acknowledge = reason(target, "11 86 05 83 a6")
-  gateway = reason(target, "11 86 0b 02 62")
-  expect failure != acknowledge and acknowledge != gateway and gateway != failure
-  expect bad_reply_text(failure).contains("server device failure")
-  expect bad_reply_text(acknowledge).contains("acknowledge")
-  expect bad_reply_text(gateway).contains("gateway target device failed to respond")
+  expect target.check_reply(bytes("11 86 04 42 66")) fails :device_failure
+  expect target.check_reply(bytes("11 86 05 83 a6")) fails :acknowledged
+  expect target.check_reply(bytes("11 86 0b 02 62")) fails :gateway_timeout
 
-  expect reason(set(house(), [("ration", 1.0)])[0], "11 90 05 8d c6") == acknowledge
-  expect reason(set(flag_house(), [("lights", 1.0)])[0], "11 96 0b 0f a2") == gateway
+  ration = set(house(), [("ration", 1.0)])[0]
+  expect ration.check_reply(bytes("11 90 05 8d c6")) fails :acknowledged
+  lights = set(flag_house(), [("lights", 1.0)])[0]
+  expect lights.check_reply(bytes("11 96 0b 0f a2")) fails :gateway_timeout
 }
 
 test "a write's other exceptions are refusals, as are all of a poll's, and damage comes first" {
@@ -354,26 +338,13 @@ test "a write's other exceptions are refusals, as are all of a poll's, and damag
   expect poll.decode(bytes("11 83 0b 01 32")) == :refused(11)
 }
 
-fn device(readings: [Reading]) -> RegisterMap {
-  RegisterMap { unit: 17, max_registers: 32, readings, max_write_registers: 3 }
-}
-
-fn read_only(name: Str, address: Int, format: Format) -> Reading {
-  Reading { name, bank: :holding, address, format }
-}
-
 fn ration() -> Reading {
-  hundredths = Integer { encoding: :uint32, scale: Scale { divisor: 100 } }
-  setting("ration", 12, :integer(hundredths), 0.0, 5000.0)
+  setting("ration", 12, integer(:uint32, scale: Scale { divisor: 100 }), 0.0, 5000.0)
 }
 
 test "a setting over part of a number or a text that isn't writable is a mistake that names both" {
-  (address, format) = each(
-    (13, integer(:uint16)),
-    (12, integer(:uint16)),
-    (11, integer(:uint32)),
-    (10, Format.text(Characters { registers: 6 })),
-  )
+  (address, format) =
+    each((13, integer(:uint16)), (12, integer(:uint16)), (11, integer(:uint32)), (10, text(6)))
   pair: List<Reading> = [ration(), read_only("flock_age", address, format)]
   map = device(each(pair, pair.reversed()))
 
@@ -386,18 +357,18 @@ test "a setting over part of a number or a text that isn't writable is a mistake
 test "a setting may lie on the very same registers, around a flag, or beside anything" {
   map = device([
     ration(),
-    read_only("ration_raw", 12, integer(:uint32)),
-    read_only("odd", 13, :flag(Flag { bit: 0 })),
+    read_only("ration_raw", 12, integer(:uint32, :low_first)),
+    read_only("odd", 13, flag(0)),
     read_only("flock_age", 14, integer(:uint16)),
-    Reading { ..read_only("eggs", 13, integer(:uint16)), bank: :input },
+    read_only("eggs", 13, integer(:uint16), :input),
     read_only("status", 20, integer(:uint32)),
-    flag("lights", 21, 0),
+    writable_flag("lights", 21, 0),
   ])
   expect shown(set(map, [("ration", 1234.56)]))
     == ["11 10 00 0c 00 02 04 00 01 e2 40 bf aa: ration 1234.56"]
 }
 
-fn ammonia() -> Reading { setting("ammonia", 15, :float(Float {}), 5.1, 25.1) }
+fn ammonia() -> Reading { setting("ammonia", 15, float(), 5.1, 25.1) }
 
 test "a float that was set to an end of its range can be written back as it polls" {
   map = device([ammonia()])
@@ -418,25 +389,22 @@ test "the next float beyond either end is out of range, and an integer gets no e
 }
 
 test "a flag's failure is told in a flag's words" {
-  map = device([flag("lights", 17, 0, [0x8000]), flag("feeder", 17, 3)])
-  expect complaint(map, [("lights", 0.0)])
+  map = device([writable_flag("lights", 17, 0, [0x8000]), writable_flag("feeder", 17, 3)])
+  expect write_complaint(map, [("lights", 0.0)])
     == "can't set lights: with its other bits, its register could be left holding a missing-value code"
-  expect complaint(map, [("lights", 0.5)]) == "can't set lights: a flag takes only 1 or 0"
+  expect write_complaint(map, [("lights", 0.5)]) == "can't set lights: a flag takes only 1 or 0"
   expect shown(set(map, [("lights", 0.0), ("feeder", 1.0)]))
     == ["11 16 00 11 ff f6 00 08 da e9: lights 0, feeder 1"]
 }
 
 test "whatever stops a change, the message is true of that kind of setting and that number" {
   code = each(0, 1, 0x8000, 0xffff)
-  format = each(
-    integer(:uint16, missing: [code]),
-    Format.float(Float { missing: [F32(code)] }),
-    Format.flag(Flag { bit: each(0, 15), missing: [code] }),
-  )
+  format =
+    each(integer(:uint16, missing: [code]), float(missing: [F32(code)]), flag(each(0, 15), [code]))
   number = each(-1.0, 0.0, 0.5, 1.0, 2.0, 32_768.0, 65_536.0, 1e39, 1e41)
   map = device([setting("s", 0, format, -1.0, 1e40)])
 
-  is_true = match complaint(map, [("s", number)]).trim_prefix("can't set s: ") {
+  is_true = match write_complaint(map, [("s", number)]).trim_prefix("can't set s: ") {
     "no complaint" => true
     "the number is outside its range, or would be once it's rounded" => number > 1e40
     "its registers can't hold the number" => match format {
@@ -475,9 +443,9 @@ fn small_house(slots: [Slot], limit: Int) -> (RegisterMap, List<Wish>) {
     quarters = if is_unsigned { Int(slot.number).abs() } else { Int(slot.number) }
     number = F64(12 - quarters) / 16.0
 
-    var format = Format.float(Float { word_order: slot.word_order, scale }), value = number
+    var format = float(slot.word_order, scale), value = number
     if slot.encoding is some(encoding) {
-      format = :integer(Integer { encoding, word_order: slot.word_order, scale })
+      format = integer(encoding, slot.word_order, scale)
       value = F64(3 - quarters.sign() * ((quarters.abs() + 2) / 4)) / 4.0
     }
 
@@ -607,7 +575,7 @@ fn mixed_house(registers: [Register], limit: Int) -> (RegisterMap, List<Wish>) {
       :flags(switches) => for i, switch in switches {
         (name, number) = ("f{address}.{i}", if switch.is_on { 1.0 } else { 0.0 })
         missing: List<Int> = if switch.code is some(code) { [spread(code)] } else { [] }
-        readings.push(flag(name, address, flag_bits[i], missing))
+        readings.push(writable_flag(name, address, flag_bits[i], missing))
         if switch.is_named {
           wishes.push(Wish { name, address, width: 1, number, value: number, rank: switch.rank })
         }
@@ -653,16 +621,16 @@ test "flags among numbers change just their own bits and poll as promised, or el
   expect requests.flat_map(request => request.settings()).map(each => (each.name, each.value))
     == wishes.map(wish => (wish.name, wish.value))
 
-  var device = List.filled(registers.size, before)
+  var contents = List.filled(registers.size, before)
   var masked_at = List<Int>(), written_at = List<List<Int>>()
   for request in requests {
     frame = request.frame()
     if frame[1] == 22 {
       address = Int(frame.load_be16(2))
-      device[address] = masked(frame, device[address])
+      contents[address] = masked(frame, contents[address])
       masked_at.push(address)
     } else {
-      for (address, word) in written(frame) { device[address] = word }
+      for (address, word) in written(frame) { contents[address] = word }
       written_at.push(written(frame).map(change => change.0))
     }
 
@@ -675,7 +643,7 @@ test "flags among numbers change just their own bits and poll as promised, or el
     register => register is :flags(switches) and switches.any(switch => switch.is_named)
   )
   for address, register in registers {
-    expect Int(device[address]) == match register {
+    expect Int(contents[address]) == match register {
       :number(n) => Int(n)
       :flags(switches) => switched(before, switches)
     }
@@ -689,7 +657,7 @@ test "flags among numbers change just their own bits and poll as promised, or el
       :flag(wish.value == 1.0)
     }
 
-    expect poll.decode(answer(poll.frame(), (_, address) => device[address]))
+    expect poll.decode(answer(poll.frame(), (_, address) => contents[address]))
       == :samples([Sample { name: wish.name, value }])
   }
 }
