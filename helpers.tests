@@ -1,5 +1,14 @@
 // The device's side of the wire, which shares no code with the library.
 
+import codec
+
+// Turns a frame into text such as "11 86 02 c2 64", and back.
+pub fn hex(frame: [u8]) -> Text { frame.map(byte => Int(byte).hex(2)).join(" ") }
+
+pub fn bytes(frame: Str) -> List<u8> {
+  codec.from_hex(frame.replace(" ", "")) else panic("it's hex")
+}
+
 // Appends the checksum, worked out a bit at a time as the Modbus standard describes it.
 pub fn with_checksum(body: [u8]) -> List<u8> {
   var sum = 0xffff

@@ -1,6 +1,6 @@
 import ./builders { device, flag, forbid, integer, read_only, text }
 import ./formats { Format, Scale }
-import ./helpers { answer }
+import ./helpers { answer, hex }
 import ./request { Sample }
 
 fn span(name: Str, address: Int, registers: Int, bank: Bank = :holding) -> Reading {
@@ -28,6 +28,10 @@ fn on_wire(request: Request) -> (Int, Int, Int) {
 
 fn reads(map: RegisterMap) -> List<(Int, Int, Int)> { plan_all(map).map(each => on_wire(each)) }
 
+fn frames_and_names(map: RegisterMap) -> List<(Text, List<Text>)> {
+  plan_all(map).map(request => (hex(request.frame()), request.names()))
+}
+
 test "a request reads through a gap, unless it's forbidden" {
   readings = [span("b", 9, 1), span("a", 2, 2)]
   expect reads(with_limit(125, readings)) == [(3, 2, 8)]
@@ -40,6 +44,17 @@ test "a value that would cross the limit goes whole into the next request" {
   readings = [span("a", 0, 1), span("b", 124, 2)]
   expect reads(with_limit(125, readings)) == [(3, 0, 1), (3, 124, 2)]
   expect reads(with_limit(125, [span("a", 1, 1), readings[1]])) == [(3, 1, 125)]
+}
+
+test "a request is filled to the limit, even if that isn't the least time on the wire" {
+  word = integer(:uint16)
+  map = with_limit(125, [
+    read_only("a", 0, word),
+    read_only("b", 124, word),
+    read_only("c", 125, word),
+  ])
+  expect frames_and_names(map)
+    == [("11 03 00 00 00 7d 87 7b", ["a", "b"]), ("11 03 00 7d 00 01 16 82", ["c"])]
 }
 
 test "values that overlap are each fetched whole" {
@@ -59,6 +74,16 @@ test "readings at one address are in the map's order, whatever their names and w
 test "the map's order also holds across requests, though a later reading would fit an earlier one" {
   map = with_limit(2, [span("m", 1, 1), span("z", 1, 2), span("a", 1, 1), span("low", 0, 1)])
   expect plan_all(map).map(each => each.names()) == [["low", "m"], ["z", "a"]]
+}
+
+test "two flags of one register are in different requests if a wider reading is listed between" {
+  (age, status) = (read_only("age", 0, integer(:uint16)), read_only("status", 2, integer(:uint32)))
+  (fan, auger) = (read_only("fan", 2, flag(0)), read_only("auger", 2, flag(3)))
+  (first, second) = ("11 03 00 00 00 03 07 5b", "11 03 00 02 00 02 67 5b")
+  expect frames_and_names(with_limit(3, [age, fan, status, auger]))
+    == [(first, ["age", "fan"]), (second, ["status", "auger"])]
+  expect frames_and_names(with_limit(3, [age, fan, auger, status]))
+    == [(first, ["age", "fan", "auger"]), (second, ["status"])]
 }
 
 // A sort may treat a short list differently from a long one.

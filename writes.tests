@@ -1,7 +1,6 @@
-import codec
 import ./builders { device, flag, float, forbid, integer, read_only, setting, text, writable_flag }
 import ./formats { Encoding, Order, Scale, Value }
-import ./helpers { answer, confirmation, masked, written }
+import ./helpers { answer, bytes, confirmation, hex, masked, written }
 import ./register_map { Overlap, ValueRange }
 import ./request { Sample }
 
@@ -26,12 +25,10 @@ fn set(map: RegisterMap, pairs: [(Str, F64)]) -> List<WriteRequest> fails WriteE
   plan_writes(map, pairs.map(((name, number)) => Change { name, number }))
 }
 
-fn bytes(hex: Str) -> List<u8> { codec.from_hex(hex.replace(" ", "")) else panic("it's hex") }
-
 fn shown(requests: [WriteRequest]) -> List<Text> {
   requests.map(request => {
-    frame = request.frame().map(byte => Int(byte).hex(2)).join(" ")
-    "{frame}: {request.settings().map(each => "{each.name} {each.value}").join(", ")}"
+    settings = request.settings().map(each => "{each.name} {each.value}")
+    "{hex(request.frame())}: {settings.join(", ")}"
   })
 }
 
@@ -92,6 +89,12 @@ test "the top of a range" {
 test "a scale with an offset" {
   expect shown(set(house(), [("brooder", 19.8)])) == ["11 06 00 1e 00 44 eb 6f: brooder 20"]
   expect_fault(house(), [("brooder", 21.0)], "brooder", :out_of_range)
+}
+
+test "rounding is in doubles, where some decimal halves are just under a half" {
+  map = device([setting("dose", 5, integer(:uint16, scale: Scale { divisor: 100 }), 0.0, 1.0)])
+  expect shown(set(map, [("dose", 0.125)])) == ["11 06 00 05 00 0d 5a 9e: dose 0.13"]
+  expect shown(set(map, [("dose", 0.145)])) == ["11 06 00 05 00 0e 1a 9f: dose 0.14"]
 }
 
 test "a number in range may still not be one that the register can take" {
@@ -258,6 +261,24 @@ test "flags take their place among numbers by address, and never share a request
   ]
 }
 
+test "numbers and flags are written and polled between forbidden ranges that are in any order" {
+  readings = [
+    setting("a", 10, integer(:uint16), 0.0, 9.0),
+    setting("b", 14, integer(:uint16), 0.0, 9.0),
+    writable_flag("lights", 11, 0),
+    writable_flag("fan", 12, 15),
+  ]
+  map = device(readings, [forbid(13, 13), forbid(0, 9), forbid(15, 99), forbid(0, 99, :input)])
+  expect shown(set(map, [("b", 2.0), ("fan", 1.0), ("lights", 0.0), ("a", 1.0)])) == [
+    "11 06 00 0a 00 01 6a 98: a 1",
+    "11 16 00 0b ff fe 00 00 03 2f: lights 0",
+    "11 16 00 0c 7f ff 80 00 af 2f: fan 1",
+    "11 06 00 0e 00 02 6b 58: b 2",
+  ]
+  expect plan(map, ["a", "b", "lights", "fan"]).map(request => hex(request.frame()))
+    == ["11 03 00 0a 00 03 27 59", "11 03 00 0e 00 01 e7 59"]
+}
+
 test "one bad flag fails every change, and is the one that's named" {
   (name, number, fault) = each(
     ("lights", 0.5, Fault.does_not_fit),
@@ -303,6 +324,23 @@ test "a flag with codes is switched if any named bit of its register rules them 
 
 test "the codes of a flag that isn't named don't stop another" {
   expect set(with_codes_for_lights([0xffff, 0]), [("feeder", each(1.0, 0.0))]).size == 1
+}
+
+test "a flag that its codes stop both ways can be mapped twice, to poll it and to switch it" {
+  codes = [0, 0xffff]
+  stuck = device([writable_flag("lights", 17, 0, codes)])
+  expect_fault(stuck, [("lights", each(1.0, 0.0))], "lights", :missing_code)
+
+  map = device([read_only("lights", 17, flag(0, codes)), writable_flag("lights_switch", 17, 0)])
+  expect shown(set(map, [("lights_switch", 1.0)]))
+    == ["11 16 00 11 ff fe 00 01 9b 2d: lights_switch 1"]
+  expect shown(set(map, [("lights_switch", 0.0)]))
+    == ["11 16 00 11 ff fe 00 00 5a ed: lights_switch 0"]
+  expect plan(map, ["lights", "lights_switch"])[0].decode(bytes("11 03 02 ff ff 78 37"))
+    == :samples([
+      Sample { name: "lights", value: :absent },
+      Sample { name: "lights_switch", value: :flag(true) },
+    ])
 }
 
 test "two writable flags on one bit, or one in the input registers, are a mistake in the map" {
@@ -368,6 +406,23 @@ test "a setting may lie on the very same registers, around a flag, or beside any
     == ["11 10 00 0c 00 02 04 00 01 e2 40 bf aa: ration 1234.56"]
 }
 
+test "a text changes with a number on exactly its registers, and can't have one more" {
+  tag = setting("tag", 12, integer(:uint32), 0.0, 4_294_967_295.0)
+  map = device([tag, read_only("label", 12, text(2))])
+  expect shown(set(map, [("tag", 1_214_606_963.0)]))
+    == ["11 10 00 0c 00 02 04 48 65 6e 73 cd 00: tag 1214606963"]
+  expect plan(map, ["tag", "label"])[0].decode(bytes("11 03 04 48 65 6e 73 81 c8")) == :samples([
+    Sample { name: "tag", value: :measurement(1_214_606_963.0) },
+    Sample { name: "label", value: :text("Hens") },
+  ])
+
+  longer = device([tag, read_only("label", 12, text(3))])
+  message = "bad register map: the setting tag overlaps label, but their registers aren't the same"
+  expect write_complaint(longer, [("tag", 1_214_606_963.0)]) == message
+  expect plan(longer, ["tag", "label"]) fails :bad_map(problem)
+    and plan_error_text(:bad_map(problem)) == message
+}
+
 fn ammonia() -> Reading { setting("ammonia", 15, float(), 5.1, 25.1) }
 
 test "a float that was set to an end of its range can be written back as it polls" {
@@ -386,6 +441,16 @@ test "the next float beyond either end is out of range, and an integer gets no e
     :out_of_range,
   )
   expect_fault(house(), [("target", 32.01)], "target", :out_of_range)
+}
+
+test "a float's ends can be written back though its scale turns them around" {
+  format = float(:low_first, Scale { multiplier: -1, divisor: 10 })
+  map = device([setting("vacuum", 20, format, -2.51, -0.51)])
+  expect shown(set(map, [("vacuum", each(-2.51, -2.5100000381469725))]))
+    == ["11 10 00 14 00 02 04 cc cd 41 c8 38 f9: vacuum -2.5100000381469725"]
+  expect shown(set(map, [("vacuum", each(-0.51, -0.5099999904632568))]))
+    == ["11 10 00 14 00 02 04 33 33 40 a3 29 62: vacuum -0.5099999904632568"]
+  expect_fault(map, [("vacuum", each(-2.5100002, -0.5099999))], "vacuum", :out_of_range)
 }
 
 test "a flag's failure is told in a flag's words" {
