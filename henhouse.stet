@@ -5,13 +5,12 @@
 
 must not panic
 
-part writes, proofs/plans
+part proofs/poll_lemmas
 
-import ./register_map { AddressRange, BadMap, Reading, RegisterMap }
-import ./request { Request, holds, registers_of }
-import ./rtu { Bank, Masks, Query, Write }
-import ./setting { Accepted, Fault, accept, can_take, refuses }
-import ./write_request { WriteRequest, agrees, is_run, is_set }
+import ./register_map { BadMap, Reading, RegisterMap, avoids, lists }
+import ./request { Request, holds }
+import ./rtu { Bank, Query }
+import ./writes  // This puts its exports in the library.
 
 // Each case but the first has the name of a wanted reading.
 pub type PlanError =
@@ -231,12 +230,6 @@ fn plan_bank(map: RegisterMap, bank: Bank, wanted: [Reading]) -> List<Request> f
   requests
 }
 
-spec fn avoids(map: RegisterMap, bank: Bank, start: Int, count: Int) -> Bool {
-  every range in map.forbidden {
-    range.bank != bank or range.last < start or range.first >= start + count
-  }
-}
-
 spec fn is_safe(map: RegisterMap, query: Query) -> Bool {
   query.unit == map.unit
     and query.count <= map.max_registers
@@ -269,10 +262,6 @@ spec fn is_forbidden(map: RegisterMap, readings: [Reading], name: Text) -> Bool 
     reading.name == name
       and not avoids(map, reading.bank, reading.address, reading.format.registers())
   }
-}
-
-spec fn lists(readings: [Reading], reading: Reading) -> Bool {
-  any other in readings { identical(other, reading) }
 }
 
 spec fn fetches(requests: [Request], reading: Reading) -> Bool {

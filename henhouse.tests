@@ -1,6 +1,7 @@
 import ./builders { device, flag, forbid, integer, read_only, text }
 import ./formats { Format, Scale }
 import ./helpers { answer, hex }
+import ./register_map { AddressRange }
 import ./request { Sample }
 
 fn span(name: Str, address: Int, registers: Int, bank: Bank = :holding) -> Reading {

@@ -317,6 +317,17 @@ pub spec fn Reading.is_sound(self) -> Bool {
   @format.is_sound() and @address >= 0 and @address + @format.registers() <= 65_536
 }
 
+// Whether none of these addresses is forbidden.
+pub spec fn avoids(map: RegisterMap, bank: Bank, start: Int, count: Int) -> Bool {
+  every range in map.forbidden {
+    range.bank != bank or range.last < start or range.first >= start + count
+  }
+}
+
+pub spec fn lists(readings: [Reading], reading: Reading) -> Bool {
+  any other in readings { identical(other, reading) }
+}
+
 pub spec fn Reading.is_setting(self) -> Bool {
   @can_be_setting() and @writable is some(range) and range.is_sound()
 }

@@ -1,6 +1,14 @@
 // Turns changes to named settings into Modbus RTU writes.
 
-part of henhouse
+must not panic
+
+part proofs/write_lemmas
+
+import ./register_map { BadMap, Reading, RegisterMap, avoids, lists }
+import ./request { Request, registers_of }
+import ./rtu { Masks, Query, Write }
+import ./setting { Accepted, Fault, accept, can_take, refuses }
+import ./write_request { WriteRequest, agrees, is_run, is_set }
 
 // A setting's name, and the number to give it, in the units that a poll returns. A flag takes 1
 // for on and 0 for off.

@@ -1,8 +1,10 @@
 import ./builders { device, flag, float, forbid, integer, read_only, setting, text, writable_flag }
 import ./formats { Encoding, Order, Scale, Value }
 import ./helpers { answer, bytes, confirmation, hex, masked, written }
-import ./register_map { Overlap, ValueRange }
+import ./henhouse { plan, plan_error_text }
+import ./register_map { AddressRange, Overlap, ValueRange }
 import ./request { Sample }
+import ./rtu { Bank }
 
 fn house(max_write_registers: Int = 3) -> RegisterMap {
   tenths = integer(:int16, scale: Scale { divisor: 10 })
