@@ -2,9 +2,10 @@ import ./builders { device, flag, float, forbid, integer, read_only, setting, te
 import ./formats { Encoding, Order, Scale, Value }
 import ./helpers { answer, bytes, confirmation, hex, masked, written }
 import ./henhouse { plan, plan_error_text }
-import ./register_map { AddressRange, Overlap, ValueRange }
+import ./register_map { AddressRange, BadMap, Overlap, ValueRange }
 import ./request { Sample }
 import ./rtu { Bank }
+import ./write_error { write_error_text }
 
 fn house(max_write_registers: Int = 3) -> RegisterMap {
   tenths = integer(:int16, scale: Scale { divisor: 10 })
