@@ -21,8 +21,14 @@ pub proof fn no_number_is_out_of_range(map: RegisterMap, changes: [Change]) {
   }
 }
 
-// Every register that's written belongs to a setting that the caller named.
-pub proof fn nothing_else_changes(map: RegisterMap, changes: [Change], at: Int, address: Int) {
+// Every register that's written belongs to a setting that the caller named. This says nothing of
+// what else is in those registers, which the next two theorems cover.
+pub proof fn only_named_registers_are_written(
+  map: RegisterMap,
+  changes: [Change],
+  at: Int,
+  address: Int,
+) {
   claim if plan_writes(map, changes) returns requests
       and requests.get(at) is some(request)
       and request.write.start <= address < request.write.start + request.write.count() {
@@ -42,7 +48,12 @@ pub proof fn nothing_else_changes(map: RegisterMap, changes: [Change], at: Int, 
 
 // Writing numbers touches a number or a text only if it has exactly the registers of a setting that
 // the caller named.
-pub proof fn no_other_value_changes(map: RegisterMap, changes: [Change], at: Int, address: Int) {
+pub proof fn number_overwrites_only_exact_matches(
+  map: RegisterMap,
+  changes: [Change],
+  at: Int,
+  address: Int,
+) {
   claim if plan_writes(map, changes) returns requests
       and requests.get(at) is some(request)
       and request.write.payload is :words(words)
@@ -78,7 +89,7 @@ pub proof fn no_other_value_changes(map: RegisterMap, changes: [Change], at: Int
 
 // Whatever a register held, a bit of it changes only if it's a flag that the caller named, or part
 // of a number that the caller named.
-pub proof fn no_other_bit_changes(
+pub proof fn only_named_bits_change(
   map: RegisterMap,
   changes: [Change],
   at: Int,
@@ -104,6 +115,34 @@ pub proof fn no_other_bit_changes(
       }
       :masks(masks) => masks_pick_bits(masks, before, bit)
     }
+  }
+}
+
+// If a poll's reply has the registers that a write sent, then a number that's in both is a
+// measurement, and the very one that the caller was told.
+pub proof fn number_polls_as_told(
+  request: WriteRequest,
+  i: Size,
+  poll: Request,
+  j: Size,
+  reply: [u8],
+) {
+  require i < request.accepted.size, j < poll.readings.size
+  require identical(poll.readings[j], request.accepted[i].setting)
+  require rtu.is_answer(poll.query, reply), reflects(reply, poll.query, request.write)
+  claim poll.decode(reply) is :samples(samples)
+    and samples[j].name == request.settings()[i].name
+    and samples[j].value is :measurement(polled)
+    and identical(polled, request.settings()[i].value)
+
+  prove registers_of(poll.readings[j], poll.query, reply) == request.accepted[i].words
+}
+
+// Whether a reply has the write's words, at each address that they share.
+spec fn reflects(reply: [u8], query: Query, write: Write) -> Bool {
+  write.payload is :words(words) and every i, word in words {
+    at = write.start + i - query.start
+    if 0 <= at < query.count { reply.be16(3 + 2 * at) == word }
   }
 }
 
@@ -150,27 +189,5 @@ pub proof fn flag_polls_as_told(
     word = rtu.after_write(request.write, flag.address, before)
     prove registers_of(flag, poll.query, reply) == [word]
     switched_flag_reads_back(request, i, before)
-  }
-}
-
-// If a poll's reply has the registers that a write sent, then a number that's in both is a
-// measurement, and the very one that the caller was told.
-pub proof fn polls_as_told(request: WriteRequest, i: Size, poll: Request, j: Size, reply: [u8]) {
-  require i < request.accepted.size, j < poll.readings.size
-  require identical(poll.readings[j], request.accepted[i].setting)
-  require rtu.is_answer(poll.query, reply), reflects(reply, poll.query, request.write)
-  claim poll.decode(reply) is :samples(samples)
-    and samples[j].name == request.settings()[i].name
-    and samples[j].value is :measurement(polled)
-    and identical(polled, request.settings()[i].value)
-
-  prove registers_of(poll.readings[j], poll.query, reply) == request.accepted[i].words
-}
-
-// Whether a reply has the write's words, at each address that they share.
-spec fn reflects(reply: [u8], query: Query, write: Write) -> Bool {
-  write.payload is :words(words) and every i, word in words {
-    at = write.start + i - query.start
-    if 0 <= at < query.count { reply.be16(3 + 2 * at) == word }
   }
 }
