@@ -228,20 +228,18 @@ fn Scale.apply(self, raw: F64) -> F64 {
 }
 
 // Returns the registers that come nearest to this measurement, or none if it's beyond what they can
-// hold. They may be a missing-value code. A flag's register has 0 in its other bits.
+// hold. They may be a missing-value code.
 pub fn Format.encode(self, number: F64) -> List<u16>? {
-  proved require if self is :flag(flag) { 0 <= flag.bit <= 15 }
+  // A flag doesn't have a register to itself, so it's switched instead.
+  proved require self is not :flag(_)
   claim (result is not none) == @can_hold(number)
   claim if result is some(words) { @stores(words, number) }
-  claim if result is some(words) and self is not :flag(_) {
-    @says_absent(words) == @rounds_to_code(number)
-  }
+  claim if result is some(words) { @says_absent(words) == @rounds_to_code(number) }
 
   match self {
     :integer(integer) => integer.encode(number)
     :float(float) => float.encode(number)
-    :flag(flag) => flag.encode(number)
-    :text(_) => none
+    :flag(_) | :text(_) => none
   }
 }
 
@@ -258,14 +256,6 @@ fn Float.encode(self, number: F64) -> List<u16>? {
   raw = F32(@scale.undo(number))
   if not raw.is_finite() { return none }
   split(raw.bits(), @word_order)
-}
-
-fn Flag.encode(self, number: F64) -> List<u16>? {
-  proved require 0 <= @bit <= 15
-
-  if number == 1.0 { return [u16(1) << @bit] }
-  if number == 0.0 { return [0] }
-  none
 }
 
 fn split(bits: u32, order: Order) -> List<u16> {
@@ -342,11 +332,7 @@ pub spec fn Format.stores(self, words: [u16], number: F64) -> Bool {
     :float(float) => {
       long_word(words[0], words[1], float.word_order) == nearest_single(number, float.scale).bits()
     }
-    :flag(flag) => {
-      0 <= flag.bit <= 15
-        and if number == 1.0 { words[0] == 1 << flag.bit } else { number == 0.0 and words[0] == 0 }
-    }
-    :text(_) => false
+    :flag(_) | :text(_) => false
   }
 }
 

@@ -24,24 +24,45 @@ pub type Fault =
 pub type Accepted {
   pub readonly setting: Reading,
   pub readonly number: F64,
-  pub readonly words: List<u16>,
+  pub readonly effect: Effect,
   // What a poll will return, which rounding may have moved from the number. A flag's is 1 or 0.
   pub readonly value: F64,
 }
-  claim @setting.is_sound() and @words.size == @setting.format.registers()
-  claim is_allowed(@setting, @number)
-  claim @setting.format.stores(@words, @number)
-  // The device never gets anything that no number in the range would give it.
-  claim any inside: F64 {
-    is_in_range(@setting, inside) and @setting.format.stores(@words, inside)
+  claim @setting.is_sound() and is_allowed(@setting, @number)
+
+  // An integer or a float.
+  claim if @effect is :words(words) {
+    not @setting.is_flag()
+      and words.size == @setting.format.registers()
+      and @setting.format.stores(words, @number)
+      and not @setting.format.says_absent(words)
+      and @setting.format.says(words, :measurement(@value))
   }
-  claim if @is_flag() {
-    identical(@value, if @number == 1.0 { 1.0 } else { 0.0 })
-  } else {
-    not @setting.format.says_absent(@words) and @setting.format.says(@words, :measurement(@value))
+
+  // The device never gets anything that no number in the range would give it.
+  claim if @effect is :words(words) {
+    any inside: F64 {
+      is_in_range(@setting, inside) and @setting.format.stores(words, inside)
+    }
   }
 
   claim if @setting.format is :integer(_) { is_in_range(@setting, @value) }
+
+  // A flag.
+  claim if @effect is :switch(switch) {
+    @setting.format is :flag(flag)
+      and switch.bit == flag.bit
+      and is_in_range(@setting, @number)
+      and @number == (if switch.is_on { 1.0 } else { 0.0 })
+      and identical(@value, if switch.is_on { 1.0 } else { 0.0 })
+  }
+
+// What a write has to do to the setting's registers.
+pub type Effect =
+  | words(List<u16>)  // An integer or a float replaces them whole.
+  | switch(Switch)    // A flag changes one bit.
+
+pub data Switch { bit: u8, is_on: Bool }
 
 pub fn Accepted.start(self) -> Int { @setting.address }
 
@@ -50,13 +71,6 @@ pub fn Accepted.end(self) -> Int {
   claim result == @start() + @setting.format.registers()
 
   @setting.end()
-}
-
-pub fn Accepted.is_flag(self) -> Bool { @setting.is_flag() }
-
-// The lowest bit that it has in its registers.
-pub fn Accepted.bit(self) -> Int {
-  if @setting.format is :flag(flag) { flag.bit } else { 0 }
 }
 
 pub fn accept(setting: Reading, number: F64) -> Accepted fails Fault {
@@ -69,24 +83,28 @@ pub fn accept(setting: Reading, number: F64) -> Accepted fails Fault {
   claim if fails fault { refuses(setting, number, fault) }
 
   range = setting.writable else fail :not_writable
+  match setting.format {
+    :flag(flag) => accept_flag(setting, flag.bit, range, number)
+    else => accept_number(setting, range, number)
+  }
+}
+
+fn accept_number(setting: Reading, range: ValueRange, number: F64) -> Accepted fails Fault {
+  proved require setting.is_sound() and setting.is_setting() and not setting.is_flag()
+  proved require identical(setting.writable, some(range))
+
   if not range.has(number) and not stands_for_an_end(setting.format, range, number) {
     fail :out_of_range
   }
 
   words = setting.format.encode(number) else fail :does_not_fit
 
-  // A flag's codes can't be judged without the flags that are switched with it, so `plan_writes`
-  // does that.
-  if setting.is_flag() {
-    return Accepted { setting, number, words, value: if words[0] == 0 { 0.0 } else { 1.0 } }
-  }
-
   // This is a poll's own decoder, so the two can't disagree about the value or about a code.
   :measurement(value) = setting.format.decode(words) else fail :missing_code
 
   // A float is let off, or an end of its range such as 25.1, which no float is, couldn't be set.
   if setting.format is :integer(_) and not range.has(value) { fail :out_of_range }
-  Accepted { setting, number, words, value }
+  Accepted { setting, number, effect: :words(words), value }
 }
 
 // A float that's set to an end of its range can poll as just outside it, as 25.1 does. That value
@@ -96,6 +114,20 @@ fn stands_for_an_end(format: Format, range: ValueRange, number: F64) -> Bool {
     and number.is_finite()
     and format.encode(number) is some(words)
     and (format.encode(range.lowest) == words or format.encode(range.highest) == words)
+}
+
+// A flag's codes can't be judged without the flags that are switched with it, so `plan_writes` does
+// that.
+fn accept_flag(setting: Reading, bit: Int, range: ValueRange, number: F64) -> Accepted fails Fault {
+  proved require setting.is_sound() and setting.format is :flag(flag) and flag.bit == bit
+  proved require identical(setting.writable, some(range))
+
+  if not range.has(number) { fail :out_of_range }
+  if number != 1.0 and number != 0.0 { fail :does_not_fit }
+
+  is_on = number == 1.0
+  effect = Effect.switch(Switch { bit: u8(bit), is_on })
+  Accepted { setting, number, effect, value: if is_on { 1.0 } else { 0.0 } }
 }
 
 // Whether the number is in the range, or the setting is a float that stores it as it would an end.

@@ -29,7 +29,7 @@ test "only a float takes a number outside its range that rounds to an end" {
 test "a float is held against the ends bit for bit, and only against those that it can store" {
   from_zero = ranged(float(), 0.0, 1e300)
   expect accept(from_zero, each(-1e-60, 2e300, F64.infinity())) fails :out_of_range
-  expect accept(ranged(float(), -1.0, 0.0), 1e-60).words == [0, 0]
+  expect accept(ranged(float(), -1.0, 0.0), 1e-60).effect == :words([0, 0])
 }
 
 test "a number that stands for an end is still never stored as a missing-value code" {
@@ -85,7 +85,7 @@ test "an end can't always be written back if the offset cancels nearly all of it
   scale = Scale { multiplier: -9, offset: -121_082_334, divisor: -1713 }
   odd = ranged(float(scale: scale), 0.0, 70_684.375)
   saved = accept(odd, 70_684.375)
-  expect odd.format.encode(saved.value) != saved.words
+  expect saved.effect is :words(words) and odd.format.encode(saved.value) != words
   expect accept(odd, saved.value) fails :out_of_range
 }
 
@@ -97,21 +97,24 @@ test "a range that's wider than the registers doesn't make a number fit" {
 test "an integer is never stored as a missing-value code, however that's written" {
   short = ranged(tenths(missing: [7, each(-1, 0xffff)]), -5.0, 5.0)
   expect accept(short, each(-0.1, -0.05, 0.7)) fails :missing_code
-  expect accept(short, -0.04).words == [0]
+  expect accept(short, -0.04).effect == :words([0])
 
   swapped = integer(:uint32, :low_first, missing: [0x1_0000])
   expect accept(ranged(swapped, 0.0, 1e6), 65_536.0) fails :missing_code
-  expect accept(ranged(swapped, 0.0, 1e6), 1.0).words == [1, 0]
+  expect accept(ranged(swapped, 0.0, 1e6), 1.0).effect == :words([1, 0])
 }
 
 test "a float is never stored as a missing-value code, even by rounding" {
   alarm = ranged(float(missing: [-999.9, 0.0]), -1000.0, 1000.0)
   expect accept(alarm, each(-999.9, -999.900001, 0.0, 1e-60)) fails :missing_code
-  expect accept(alarm, -0.0).words == [0x8000, 0]
+  expect accept(alarm, -0.0).effect == :words([0x8000, 0])
 }
 
 test "a flag takes only 0 and 1, however wide its range is, and nothing is rounded" {
-  lights = ranged(flag(each(0, 15)), -9.0, 9.0)
+  bit = u8(each(0, 15))
+  lights = ranged(flag(bit), -9.0, 9.0)
+  expect accept(lights, 0.0).effect == :switch(Switch { bit, is_on: false })
+  expect accept(lights, 1.0).effect == :switch(Switch { bit, is_on: true })
   expect accept(lights, 0.0).value == 0.0 and accept(lights, 1.0).value == 1.0
   for number in [-1.0, 5e-324, 0.5, 1.0.nextafter(0.0), 1.0.nextafter(2.0), 2.0] {
     expect accept(lights, number) fails :does_not_fit

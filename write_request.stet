@@ -2,111 +2,76 @@
 
 must not panic
 
-import ./rtu { BadReply, Masks, Payload, Unit, Write, WriteReply }
+import ./rtu { BadReply, Masks, Unit, Write, WriteReply }
 import ./setting { Accepted }
 
 // It keeps its own copy of what it needs from the map, and never changes, so it can be sent again.
 pub type WriteRequest { pub readonly write: Write, pub readonly accepted: List<Accepted> }
   // It writes the whole of each setting, and nothing else.
-  claim is_run(@accepted)
+  claim @accepted.size > 0
     and @write.start == @accepted[0].start()
     and @write.start + @write.count() == @accepted[@accepted.size - 1].end()
   claim match @write.payload {
-    :words(words) => every each in @accepted {
-      not each.is_flag() and carries(words, @write.start, each)
-    }
-    :masks(masks) => every each in @accepted { each.is_flag() } and switches(masks, @accepted)
+    :words(words) => are_adjacent_numbers(@accepted)
+      and every each in @accepted { carries(words, @write.start, each) }
+    :masks(masks) => are_flags_of_one_register(@accepted) and switches(masks, @accepted)
   }
-
-// Whether there's a setting, and they're either numbers that each start where the last one ends, or
-// flags of one register from the lowest bit up.
-pub spec fn is_run(accepted: [Accepted]) -> Bool {
-  accepted.size > 0
-    and if accepted[0].is_flag() {
-      every j, each in accepted {
-        each.is_flag()
-          and each.start() == accepted[0].start()
-          and every i in 0..j { accepted[i].bit() < each.bit() }
-      }
-    } else {
-      every i in 1..accepted.size {
-        not accepted[i].is_flag() and accepted[i].start() == accepted[i - 1].end()
-      }
-    }
-}
-
-// Whether the words, which begin at `start`, have all of the setting's registers.
-spec fn carries(words: [u16], start: Int, each: Accepted) -> Bool {
-  start <= each.start()
-    and each.end() <= start + words.size
-    and every i in 0..each.words.size { words[each.start() - start + i] == each.words[i] }
-}
-
-// Whether the AND mask has a 0 at just these flags' bits, and the OR mask a 1 at just those that
-// are turned on.
-spec fn switches(masks: Masks, flags: [Accepted]) -> Bool {
-  every bit in 0..16 {
-    is_set(masks.and_mask, bit) == every each in flags { each.bit() != bit }
-      and is_set(masks.or_mask, bit)
-        == any each in flags { each.bit() == bit and each.number == 1.0 }
-  }
-}
-
-// Whether the word has each of these flags on or off as it was asked for.
-pub spec fn agrees(flags: [Accepted], word: u16) -> Bool {
-  every each in flags { is_set(word, each.bit()) == (each.number == 1.0) }
-}
-
-pub spec fn is_set(word: u16, bit: Int) -> Bool { 0 <= bit <= 15 and (word >> bit) & 1 == 1 }
 
 // A setting's name, with the value that a poll will return once it's written. A flag's is 1 for on
 // and 0 for off.
 pub data NewValue { name: Text, value: F64 }
 
-pub fn WriteRequest.new(unit: Unit, accepted: [Accepted]) -> WriteRequest {
-  proved require is_run(accepted)
-    and accepted[accepted.size - 1].end() - accepted[0].start() <= rtu.max_write_registers
-  claim result.write.unit == unit and identical(result.accepted, accepted)
+// Returns a request for the first of these settings, which is a number, and for those after it
+// until there's a gap or a flag, or one doesn't fit. Unlike a read, it can't pass over a register.
+pub fn WriteRequest.for_first_numbers(unit: Unit, pending: [Accepted], limit: Int) -> WriteRequest {
+  proved require pending.size > 0 and pending[0].effect is :words(_)
+  proved require pending[0].setting.format.registers() <= limit <= rtu.max_write_registers
+  claim result.write.unit == unit and result.write.count() <= limit
+  claim begins(pending, result.accepted)
+  claim result.write.payload is :words(_)
+  claim if pending.get(result.accepted.size) is some(next) { not can_add(result, next, limit) }
 
-  payload: Payload = if accepted[0].is_flag() {
-    :masks(masks_for(accepted))
-  } else {
-    :words(words_for(accepted))
+  start = pending[0].start()
+  var words = List<u16>(), taken = 0
+  while pending.get(taken) is some(next)
+      and next.effect is :words(more)
+      and next.start() == start + words.size
+      and words.size + more.size <= limit {
+    invariant 0 <= taken <= pending.size and words.size <= limit
+    invariant start + words.size == if taken == 0 { start } else { pending[taken - 1].end() }
+    invariant are_adjacent_numbers(pending[..taken])
+    invariant every each in pending[..taken] { carries(words, start, each) }
+
+    words.extend(more)
+    taken += 1
   }
 
-  WriteRequest { write: Write { unit, start: accepted[0].start(), payload }, accepted }
+  WriteRequest { write: Write { unit, start, payload: :words(words) }, accepted: pending[..taken] }
 }
 
-fn words_for(numbers: [Accepted]) -> List<u16> {
-  proved require is_run(numbers) and not numbers[0].is_flag()
-  spec start = numbers[0].start()
-  claim start + result.size == numbers[numbers.size - 1].end()
-  claim every each in numbers { carries(result, start, each) }
+// Returns a request for the first of these settings, which is a flag, and for the other flags of
+// its register, which come right after it.
+pub fn WriteRequest.for_first_flags(unit: Unit, pending: [Accepted]) -> WriteRequest {
+  proved require pending.size > 0 and pending[0].effect is :switch(_) and are_in_order(pending)
+  claim result.write.unit == unit and result.write.payload is :masks(_)
+  claim begins(pending, result.accepted)
+  claim if pending.get(result.accepted.size) is some(next) { result.write.start < next.start() }
 
-  var words = List<u16>()
-  for at, each in numbers {
-    invariant start + words.size == if at == 0 { start } else { numbers[at - 1].end() }
-    invariant every done in numbers[..at] { carries(words, start, done) }
+  start = pending[0].start()
+  var masks = Masks { and_mask: 0xffff, or_mask: 0 }, taken = 0
+  while pending.get(taken) is some(next)
+      and next.effect is :switch(switch)
+      and next.start() == start {
+    invariant 0 <= taken <= pending.size
+    invariant are_flags_of_one_register(pending[..taken]) and switches(masks, pending[..taken])
 
-    words.extend(each.words)
+    mask = u16(1) << switch.bit
+    masks.and_mask &= ~mask
+    if switch.is_on { masks.or_mask |= mask }
+    taken += 1
   }
 
-  words
-}
-
-fn masks_for(flags: [Accepted]) -> Masks {
-  proved require every each in flags { each.is_flag() }
-  claim switches(result, flags)
-
-  var masks = Masks { and_mask: 0xffff, or_mask: 0 }
-  for at, each in flags {
-    invariant switches(masks, flags[..at])
-
-    masks.and_mask &= ~(u16(1) << each.bit())
-    masks.or_mask |= each.words[0]
-  }
-
-  masks
+  WriteRequest { write: Write { unit, start, payload: :masks(masks) }, accepted: pending[..taken] }
 }
 
 // Returns the bytes to send, with their checksum.
@@ -164,6 +129,78 @@ pub proof fn damage_is_caught(request: WriteRequest, reply: [u8], damaged: [u8],
 }
 
 pub proof fn leaves_what_agrees(masks: Masks, flags: [Accepted], word: u16) {
-  require is_run(flags), flags[0].is_flag(), switches(masks, flags)
+  require are_flags_of_one_register(flags), switches(masks, flags)
   claim masks.can_leave(word) == agrees(flags, word)
 }
+
+spec fn begins(pending: [Accepted], taken: [Accepted]) -> Bool {
+  taken.size <= pending.size and identical(taken, pending[..taken.size])
+}
+
+// Whether they're in order of address and then of bit, and no two overlap.
+pub spec fn are_in_order(accepted: [Accepted]) -> Bool {
+  every j in 0..accepted.size {
+    every i in 0..j {
+      accepted[i].end() <= accepted[j].start() or is_lower_bit(accepted[i], accepted[j])
+    }
+  }
+}
+
+// Whether they're all numbers, and each starts where the last one ends.
+pub spec fn are_adjacent_numbers(accepted: [Accepted]) -> Bool {
+  every each in accepted { each.effect is :words(_) }
+    and every i in 1..accepted.size { accepted[i].start() == accepted[i - 1].end() }
+}
+
+// Whether the words, which begin at `start`, have all of the number's registers.
+spec fn carries(words: [u16], start: Int, each: Accepted) -> Bool {
+  each.effect is :words(own)
+    and start <= each.start()
+    and each.end() <= start + words.size
+    and every i in 0..own.size { words[each.start() - start + i] == own[i] }
+}
+
+// Whether it's a request of numbers that could take this one too.
+pub spec fn can_add(request: WriteRequest, next: Accepted, limit: Int) -> Bool {
+  request.write.payload is :words(_)
+    and next.effect is :words(words)
+    and request.write.start + request.write.count() == next.start()
+    and request.write.count() + words.size <= limit
+}
+
+// Whether they're all flags of one register, from the lowest bit up.
+spec fn are_flags_of_one_register(accepted: [Accepted]) -> Bool {
+  every j, each in accepted {
+    each.effect is :switch(_) and every i in 0..j { is_lower_bit(accepted[i], each) }
+  }
+}
+
+spec fn is_lower_bit(lower: Accepted, higher: Accepted) -> Bool {
+  lower.effect is :switch(low)
+    and higher.effect is :switch(high)
+    and lower.start() == higher.start()
+    and low.bit < high.bit
+}
+
+// Whether the AND mask has a 0 at just these flags' bits, and the OR mask a 1 at just those that
+// are turned on.
+spec fn switches(masks: Masks, flags: [Accepted]) -> Bool {
+  every bit in 0..16 {
+    is_set(masks.and_mask, bit) == every each in flags { not is_flag_at(each, bit) }
+      and is_set(masks.or_mask, bit)
+        == any each in flags { is_flag_at(each, bit) and each.number == 1.0 }
+  }
+}
+
+spec fn is_flag_at(each: Accepted, bit: Int) -> Bool {
+  each.effect is :switch(switch) and switch.bit == bit
+}
+
+// Whether the word has each of these flags on or off as it was asked for.
+pub spec fn agrees(flags: [Accepted], word: u16) -> Bool {
+  every each in flags {
+    each.effect is :switch(switch) and is_set(word, switch.bit) == (each.number == 1.0)
+  }
+}
+
+pub spec fn is_set(word: u16, bit: Int) -> Bool { 0 <= bit <= 15 and (word >> bit) & 1 == 1 }

@@ -10,7 +10,7 @@ import ./request { Request, registers_of }
 import ./rtu { Masks, Query, Write }
 import ./setting { Accepted, Fault, accept, can_take, refuses }
 import ./write_error { BadChange, WriteError, blame }
-import ./write_request { WriteRequest, agrees, is_run, is_set }
+import ./write_request { WriteRequest, agrees, are_adjacent_numbers, are_in_order, can_add, is_set }
 
 // A setting's name, and the number to give it, in the units that a poll returns. A flag takes 1
 // for on and 0 for off.
@@ -72,11 +72,11 @@ export fn plan_writes(map: RegisterMap, changes: [Change]) -> List<WriteRequest>
   }
 
   map.check() catch problem { fail :bad_map(problem) }
-  accepted = accept_all(map, changes).sorted_by(each => (each.start(), each.bit()))
+  accepted = accept_all(map, changes).sorted_by(each => first_bit(each))
   check_reach(map, accepted)
   requests = group(map, accepted)
   proof codes_are_judged_as_asked(map, changes, requests)
-  check_codes(requests)
+  check_flag_codes(requests)
   requests
 }
 
@@ -125,6 +125,14 @@ fn accept_all(map: RegisterMap, changes: [Change]) -> List<Accepted> fails Write
   accepted
 }
 
+// Where the setting begins, in bits from the start of the bank. Settings are written in this order.
+fn first_bit(each: Accepted) -> Int {
+  match each.effect {
+    :words(_) => 16 * each.start()
+    :switch(switch) => 16 * each.start() + switch.bit
+  }
+}
+
 // Checks that each setting could be written by itself.
 fn check_reach(map: RegisterMap, accepted: [Accepted]) fails WriteError {
   proved require every i in 1..accepted.size { accepted[i - 1].start() <= accepted[i].start() }
@@ -143,7 +151,9 @@ fn check_reach(map: RegisterMap, accepted: [Accepted]) fails WriteError {
       at == accepted.size or ranges[i].last < accepted[at].start()
     }
 
-    if each.words.size > map.max_write_registers { fail blame(each.setting, :too_wide) }
+    if each.setting.format.registers() > map.max_write_registers {
+      fail blame(each.setting, :too_wide)
+    }
 
     // As in `plan_bank`, only the first range that hasn't ended need be looked at.
     while next_range < ranges.size and ranges[next_range].last < each.start() { next_range += 1 }
@@ -154,16 +164,11 @@ fn check_reach(map: RegisterMap, accepted: [Accepted]) fails WriteError {
   }
 }
 
-// Each request starts at the lowest setting that's left, and takes those after it until there's a
-// gap or one doesn't fit. Unlike a read, it can't pass over a register that wasn't asked for.
-// The flags of one register have a request to themselves.
+// Each request starts at the lowest setting that's left, and takes as many after it as it can.
 fn group(map: RegisterMap, accepted: [Accepted]) -> List<WriteRequest> {
   proved require map.is_sound() and (accepted.is_empty() or map.max_write_registers <= 123)
   proved require every each in accepted { can_write(map, each.setting) }
-  proved require every j in 0..accepted.size {
-    every i in 0..j { is_below(accepted[i], accepted[j]) }
-  }
-
+  proved require are_in_order(accepted)
   claim every request in result {
     request.write.unit == map.unit
       and request.write.count() <= map.max_write_registers
@@ -194,21 +199,15 @@ fn group(map: RegisterMap, accepted: [Accepted]) -> List<WriteRequest> {
       or requests.is_empty()
       or not can_add(requests[requests.size - 1], accepted[done], map.max_write_registers)
 
-    start = accepted[done].start()
-    var end = accepted[done].end(), after = done + 1
-    while accepted.get(after) is some(next)
-        and next.is_flag() == accepted[done].is_flag()
-        and next.start() == (if next.is_flag() { start } else { end })
-        and next.end() - start <= map.max_write_registers {
-      invariant done < after <= accepted.size and end == accepted[after - 1].end()
-      invariant end - start <= map.max_write_registers and avoids(map, :holding, start, end - start)
-
-      end = next.end()
-      after += 1
+    pending = accepted[done..]
+    request = match pending[0].effect {
+      :words(_) => WriteRequest.for_first_numbers(map.unit, pending, map.max_write_registers)
+      :switch(_) => WriteRequest.for_first_flags(map.unit, pending)
     }
 
-    requests.push(WriteRequest(map.unit, accepted[done..after]))
-    done = after
+    proof request_avoids_what_its_settings_do(map, request)
+    done += request.accepted.size
+    requests.push(request)
   }
 
   requests
@@ -216,7 +215,7 @@ fn group(map: RegisterMap, accepted: [Accepted]) -> List<WriteRequest> {
 
 // Checks that no flag could poll as absent once it's switched. Its codes are values of the whole
 // register, whose other bits could be anything.
-fn check_codes(requests: [WriteRequest]) fails WriteError {
+fn check_flag_codes(requests: [WriteRequest]) fails WriteError {
   claim succeeds == every request in requests {
     every each in request.accepted { not may_be_absent(request, each) }
   }

@@ -2,13 +2,29 @@
 
 part of writes
 
-// Each address that the first `size` settings of a run span belongs to one of them.
-proof fn run_has_no_gap(run: [Accepted], address: Int, size: Int) {
-  require is_run(run), 1 <= size <= run.size, run[0].start() <= address < run[size - 1].end()
+// Each address that the first `size` of these numbers span belongs to one of them.
+proof fn numbers_have_no_gap(numbers: [Accepted], address: Int, size: Int) {
+  require are_adjacent_numbers(numbers), 1 <= size <= numbers.size
+  require numbers[0].start() <= address < numbers[size - 1].end()
   decreases size
-  claim any each in run { each.start() <= address < each.end() }
+  claim any each in numbers { each.start() <= address < each.end() }
 
-  if address < run[size - 1].start() { run_has_no_gap(run, address, size - 1) }
+  if address < numbers[size - 1].start() { numbers_have_no_gap(numbers, address, size - 1) }
+}
+
+proof fn request_avoids_what_its_settings_do(map: RegisterMap, request: WriteRequest) {
+  require map.is_sound(), every each in request.accepted { can_write(map, each.setting) }
+  claim avoids(map, :holding, request.write.start, request.write.count())
+
+  spec start = request.write.start
+  spec end = start + request.write.count()
+  prove every range in map.forbidden {
+    range.bank is :input or range.last < start or range.first >= end
+  } by {
+    if request.write.payload is :words(_) and range.last >= start and range.first < end {
+      numbers_have_no_gap(request.accepted, max(start, range.first), request.accepted.size)
+    }
+  }
 }
 
 // All the named flags of a register are in one request, so its codes can be judged from that alone.
@@ -31,7 +47,7 @@ proof fn codes_are_judged_as_asked(map: RegisterMap, changes: [Change], requests
   }
 
   prove every request in requests {
-    if request.accepted[0].is_flag() {
+    if request.write.payload is :masks(_) {
       every word: u16 {
         agrees(request.accepted, word) == is_as_asked(map, changes, request.write.start, word)
       }
@@ -45,7 +61,7 @@ proof fn masks_pick_bits(masks: Masks, before: u16, bit: Int) {
 }
 
 proof fn switched_flag_reads_back(request: WriteRequest, i: Int, before: u16) {
-  require 0 <= i < request.accepted.size, request.accepted[i].is_flag()
+  require 0 <= i < request.accepted.size, request.accepted[i].setting.is_flag()
 
   spec each = request.accepted[i]
   spec word = rtu.after_write(request.write, each.start(), before)

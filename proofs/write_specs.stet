@@ -78,14 +78,6 @@ spec fn includes(accepted: [Accepted], each: Accepted) -> Bool {
   any other in accepted { identical(other, each) }
 }
 
-spec fn is_below(lower: Accepted, higher: Accepted) -> Bool {
-  lower.end() <= higher.start()
-    or (lower.is_flag()
-      and higher.is_flag()
-      and lower.start() == higher.start()
-      and lower.bit() < higher.bit())
-}
-
 spec fn are_ascending(requests: [WriteRequest]) -> Bool {
   every j in 0..requests.size {
     every i in 0..j {
@@ -99,11 +91,4 @@ spec fn are_full(requests: [WriteRequest], limit: Int) -> Bool {
   every i in 1..requests.size {
     requests[i].accepted.first() is some(next) and not can_add(requests[i - 1], next, limit)
   }
-}
-
-spec fn can_add(request: WriteRequest, next: Accepted, limit: Int) -> Bool {
-  request.write.payload is :words(_)
-    and not next.is_flag()
-    and request.write.start + request.write.count() == next.start()
-    and request.write.count() + next.words.size <= limit
 }

@@ -41,8 +41,9 @@ pub proof fn only_named_registers_are_written(
 
   if plan_writes(map, changes) returns requests
       and requests.get(at) is some(request)
-      and request.write.start <= address < request.write.start + request.write.count() {
-    run_has_no_gap(request.accepted, address, request.accepted.size)
+      and request.write.payload is :words(words)
+      and request.write.start <= address < request.write.start + words.size {
+    numbers_have_no_gap(request.accepted, address, request.accepted.size)
   }
 }
 
@@ -73,11 +74,12 @@ pub proof fn number_overwrites_only_exact_matches(
 
   if plan_writes(map, changes) returns requests
       and requests.get(at) is some(request)
-      and request.write.start <= address < request.write.start + request.write.count() {
-    run_has_no_gap(request.accepted, address, request.accepted.size)
+      and request.write.payload is :words(words)
+      and request.write.start <= address < request.write.start + words.size {
+    numbers_have_no_gap(request.accepted, address, request.accepted.size)
     prove every each in request.accepted {
       every touched in map.readings {
-        if not each.is_flag() and touched.bank is :holding and not touched.is_flag() {
+        if touched.bank is :holding and not touched.is_flag() {
           are_same_or_apart(each.setting, touched)
         }
       }
@@ -111,7 +113,7 @@ pub proof fn only_named_bits_change(
   if plan_writes(map, changes) returns requests and requests.get(at) is some(request) {
     match request.write.payload {
       :words(words) => if request.write.start <= address < request.write.start + words.size {
-        run_has_no_gap(request.accepted, address, request.accepted.size)
+        numbers_have_no_gap(request.accepted, address, request.accepted.size)
       }
       :masks(masks) => masks_pick_bits(masks, before, bit)
     }
@@ -135,7 +137,8 @@ pub proof fn number_polls_as_told(
     and samples[j].value is :measurement(polled)
     and identical(polled, request.settings()[i].value)
 
-  prove registers_of(poll.readings[j], poll.query, reply) == request.accepted[i].words
+  prove request.accepted[i].effect is :words(words)
+    and registers_of(poll.readings[j], poll.query, reply) == words
 }
 
 // Whether a reply has the write's words, at each address that they share.
