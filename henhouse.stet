@@ -7,6 +7,7 @@ must not panic
 
 part proofs/poll_lemmas
 
+import ./forbidden { ForbiddenWalk }
 import ./register_map { BadMap, Reading, RegisterMap, avoids, lists }
 import ./request { Request, holds }
 import ./rtu { Bank, Query }
@@ -175,16 +176,11 @@ fn plan_bank(map: RegisterMap, bank: Bank, wanted: [Reading]) -> List<Request> f
 
   readings = wanted.filter(reading => reading.bank == bank).sorted_by(reading => reading.address)
   prove is_ordered(wanted, readings)
-  ranges = map.forbidden.filter(range => range.bank == bank).sorted_by(range => range.first)
 
-  var requests = List<Request>(), done = 0, next_range = 0
+  var requests = List<Request>(), forbidden = ForbiddenWalk(map, bank), done = 0
   while done < readings.size {
-    // The ranges that were passed end before any reading that's left. The others are in order of
-    // their starts, so only the next one can stop a request, even if ranges overlap.
-    invariant every i in 0..next_range {
-      done == readings.size or ranges[i].last < readings[done].address
-    }
-
+    invariant forbidden.is_of(map, bank)
+    invariant done == readings.size or forbidden.address <= readings[done].address
     invariant every i in 0..done { can_fetch(map, readings[i]) }
     invariant every i in 0..done { fetches(requests, readings[i]) }
 
@@ -202,15 +198,7 @@ fn plan_bank(map: RegisterMap, bank: Bank, wanted: [Reading]) -> List<Request> f
     start = first.address
     if first.format.registers() > map.max_registers { fail :too_wide(first.name) }
 
-    while next_range < ranges.size and ranges[next_range].last < start {
-      invariant 0 <= next_range <= ranges.size
-        and every i in 0..next_range { ranges[i].last < start }
-
-      next_range += 1
-    }
-
-    var limit = start + map.max_registers
-    if ranges.get(next_range) is some(range) { limit = min(limit, range.first) }
+    limit = min(start + map.max_registers, forbidden.next_from(start))
     if first.end() > limit { fail :forbidden(first.name) }
 
     var end = first.end(), after = done + 1

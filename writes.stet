@@ -5,6 +5,7 @@ must not panic
 
 part proofs/write_specs, proofs/write_theorems, proofs/write_lemmas
 
+import ./forbidden { ForbiddenWalk }
 import ./register_map { Reading, RegisterMap, avoids, lists }
 import ./request { Request, registers_of }
 import ./rtu { Masks, Query, Write }
@@ -143,24 +144,16 @@ fn check_reach(map: RegisterMap, accepted: [Accepted]) fails WriteError {
     }
   }
 
-  ranges = map.forbidden.filter(range => range.bank is :holding).sorted_by(range => range.first)
-
-  var next_range = 0
+  var forbidden = ForbiddenWalk(map, :holding)
   for at, each in accepted {
-    invariant every i in 0..next_range {
-      at == accepted.size or ranges[i].last < accepted[at].start()
-    }
+    invariant forbidden.is_of(map, :holding)
+    invariant at == accepted.size or forbidden.address <= accepted[at].start()
 
     if each.setting.format.registers() > map.max_write_registers {
       fail blame(each.setting, :too_wide)
     }
 
-    // As in `plan_bank`, only the first range that hasn't ended need be looked at.
-    while next_range < ranges.size and ranges[next_range].last < each.start() { next_range += 1 }
-
-    if ranges.get(next_range) is some(range) and range.first < each.end() {
-      fail blame(each.setting, :forbidden)
-    }
+    if each.end() > forbidden.next_from(each.start()) { fail blame(each.setting, :forbidden) }
   }
 }
 
