@@ -4,6 +4,8 @@
 
 must not panic
 
+part overlaps
+
 import ./formats { Flaw, Format }
 import ./rtu { Bank, address_count }
 
@@ -129,111 +131,26 @@ pub fn RegisterMap.check(self) fails BadMap {
   }
 
   @check_settings()
-  @check_overlaps()
+  @check_partial_overlaps()
 }
 
+// Takes the settings in the map's order, so the first one that has a mistake is the one reported.
 fn RegisterMap.check_settings(self) fails BadMap {
   proved require every reading in @readings { reading.is_sound() }
   claim succeeds == @has_sound_settings()
   claim if fails problem { @has_mistake(problem) }
 
-  // For each register that has settings, the last one's index in `readings`. Each flag's index is
-  // also kept by its address and bit.
-  var owners = Map<Int, Size>(), bit_owners = Map<(Int, Int), Size>()
+  var registers = RegisterOwners {}, bits = BitOwners {}
   for at, reading in @readings {
-    invariant every address, owner in owners { owner < at and @readings[owner].is_set_at(address) }
-    invariant every i in 0..at {
-      if @readings[i].writable is not none {
-        @readings[i].is_setting()
-          and owners.has(@readings[i].address)
-          and owners.has(@readings[i].address + @readings[i].format.registers() - 1)
-      }
-    }
-
-    invariant every place, owner in bit_owners {
-      owner < at
-        and @readings[owner].is_set_at(place.0)
-        and @readings[owner].format is :flag(flag)
-        and flag.bit == place.1
-    }
-
-    invariant every i in 0..at {
-      if @readings[i].writable is not none and @readings[i].format is :flag(flag) {
-        bit_owners.has((@readings[i].address, flag.bit))
-      }
-    }
-
-    // A register that holds a number has no other setting.
-    invariant every address, owner in owners {
-      every i in 0..at {
-        if @readings[i].is_set_at(address) and not @readings[i].is_flag() { owner == i }
-      }
-    }
-
-    invariant every j in 0..at {
-      every i in 0..j { not are_overlapping_settings(@readings[i], @readings[j]) }
-    }
-
-    invariant every i in 0..at {
-      if @readings[i].writable is not none { 1 <= @max_write_registers <= 123 }
-    }
+    invariant @has_sound_settings_before(at)
+    invariant registers.are_of(@readings, at) and bits.are_of(@readings, at)
 
     range = reading.writable else continue
-    if reading.bank is :input or reading.format is :text(_) {
-      fail :cannot_be_writable(reading.name)
-    }
-
-    if not (range.lowest.is_finite()
-        and range.highest.is_finite()
-        and range.lowest <= range.highest) {
-      fail :bad_value_range(reading.name)
-    }
-
+    reading.check_writable(range)
     if not 1 <= @max_write_registers <= rtu.max_write_registers { fail :bad_write_limit }
 
-    // A setting has one register or two, so these are all of them.
-    (first, last) = (reading.address, reading.end() - 1)
-    if (owners.get(first) else owners.get(last)) is some(owner)
-        and not (reading.is_flag() and @readings[owner].is_flag()) {
-      fail :shared_register(Overlap { first: @readings[owner].name, second: reading.name })
-    }
-
-    if reading.format is :flag(flag) {
-      if bit_owners.get((first, flag.bit)) is some(owner) {
-        fail :shared_bit(Overlap { first: @readings[owner].name, second: reading.name })
-      }
-
-      bit_owners[(first, flag.bit)] = at
-    }
-
-    owners[first] = at
-    owners[last] = at
-  }
-}
-
-// Checks that no number could be written over a number or a text that has other registers.
-fn RegisterMap.check_overlaps(self) fails BadMap {
-  proved require every reading in @readings { reading.is_sound() }
-  proved require @has_sound_settings()
-  claim succeeds == @has_no_partial_overlap()
-  claim if fails problem { @has_mistake(problem) }
-
-  // These share no register, so their ends are in order too. They're searched, since a text can be
-  // as wide as the bank.
-  numbers = @readings
-    .filter(reading => reading.writable is not none and not reading.is_flag())
-    .sorted_by(reading => reading.address)
-
-  for reading in @readings {
-    if reading.writable is not none or reading.bank is :input or reading.is_flag() { continue }
-
-    // If the first that reaches it has the same registers, there's no room for a second.
-    next = numbers.partition_point(number => number.end() <= reading.address)
-    if numbers.get(next) is some(setting)
-        and setting.address < reading.end()
-        and (setting.address != reading.address or setting.end() != reading.end()) {
-      fail :partial_overlap(PartialOverlap { setting: setting.name, reading: reading.name })
-    }
+    registers.add(@readings, at)
+    bits.add(@readings, at)
   }
 }
 
@@ -242,6 +159,17 @@ fn Reading.check(self) fails BadMap {
 
   if @format.flaw() is some(flaw) { fail :bad_format(BadFormat { name: @name, flaw }) }
   if not 0 <= @address <= address_count - @format.registers() { fail :bad_address(@name) }
+}
+
+fn Reading.check_writable(self, range: ValueRange) fails BadMap {
+  claim succeeds == (@can_be_setting() and range.is_sound())
+
+  if @bank is :input or @format is :text(_) { fail :cannot_be_writable(@name) }
+  if not (range.lowest.is_finite()
+      and range.highest.is_finite()
+      and range.lowest <= range.highest) {
+    fail :bad_value_range(@name)
+  }
 }
 
 pub spec fn RegisterMap.is_sound(self) -> Bool {
@@ -265,10 +193,18 @@ spec fn RegisterMap.has_sound_settings(self) -> Bool {
     }
 }
 
-spec fn RegisterMap.has_no_partial_overlap(self) -> Bool {
-  every reading in @readings {
-    every setting in @readings { not partly_overlaps(setting, reading) }
+// The same, of just the readings before `end`.
+spec fn RegisterMap.has_sound_settings_before(self, end: Int) -> Bool {
+  require end <= @readings.size
+
+  every i in 0..end {
+    if @readings[i].writable is not none {
+      @readings[i].is_setting() and 1 <= @max_write_registers <= 123
+    }
   }
+    and every j in 0..end {
+      every i in 0..j { not are_overlapping_settings(@readings[i], @readings[j]) }
+    }
 }
 
 pub spec fn RegisterMap.has_mistake(self, mistake: BadMap) -> Bool {
@@ -338,28 +274,4 @@ spec fn Reading.can_be_setting(self) -> Bool {
 
 spec fn ValueRange.is_sound(self) -> Bool {
   @lowest.is_finite() and @highest.is_finite() and @lowest <= @highest
-}
-
-spec fn Reading.is_set_at(self, address: Int) -> Bool {
-  @writable is not none and @address <= address < @address + @format.registers()
-}
-
-spec fn are_overlapping_settings(a: Reading, b: Reading) -> Bool {
-  a.writable is not none
-    and b.writable is not none
-    and a.address < b.address + b.format.registers()
-    and b.address < a.address + a.format.registers()
-    and not (a.format is :flag(one) and b.format is :flag(other) and one.bit != other.bit)
-}
-
-spec fn partly_overlaps(setting: Reading, reading: Reading) -> Bool {
-  setting.writable is not none
-    and setting.format is :integer(_) | :float(_)
-    and reading.writable is none
-    and reading.format is :integer(_) | :float(_) | :text(_)
-    and reading.bank is :holding
-    and setting.address < reading.address + reading.format.registers()
-    and reading.address < setting.address + setting.format.registers()
-    and not (setting.address == reading.address
-      and setting.format.registers() == reading.format.registers())
 }

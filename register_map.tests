@@ -165,6 +165,13 @@ test "a writable flag can't be in either register of a writable number" {
     and both == Overlap { first: readings[0].name, second: readings[1].name }
 }
 
+test "of several mistakes in the settings, the one reported is that of the earliest setting" {
+  sharing: List<Reading> = [writable_counter("a", 0), writable_counter("b", 1)]
+  backward: List<Reading> = [setting("c", 8, integer(:uint16), 1.0, 0.0)]
+  expect check_settings(sharing + backward) fails :shared_register(_)
+  expect check_settings(backward + sharing) fails :bad_value_range("c")
+}
+
 test "the log says what's wrong with a map's settings" {
   expect "{BadMap.bad_write_limit}" == "max_write_registers isn't from 1 to 123"
   expect "{BadMap.cannot_be_writable("fan")}"
