@@ -4,7 +4,8 @@ must not panic
 
 import ./formats { Value }
 import ./register_map { Reading }
-import ./rtu { BadReply, Query }
+import ./replies { BadReply }
+import ./rtu { Query }
 
 // It keeps its own copy of what it needs from the map, and never changes, so it can be sent again
 // at every poll.
@@ -132,22 +133,3 @@ pub spec fn registers_of(reading: Reading, query: Query, reply: [u8]) -> [u16] {
   first_byte = 3 + 2 * (reading.address - query.start)
   range_list(0, reading.format.registers()).map(i => reply.be16(first_byte + 2 * i) else 0)
 }
-
-// Returns the Modbus standard's name for an exception code.
-export fn refusal_text(code: u8) -> Text {
-  match code {
-    1 => "illegal function"
-    2 => "illegal data address"
-    3 => "illegal data value"
-    4 => "server device failure"
-    5 => "acknowledge"
-    6 => "server device busy"
-    8 => "memory parity error"
-    10 => "gateway path unavailable"
-    11 => "gateway target device failed to respond"
-    else => "exception code {code}"
-  }
-}
-
-// Returns a message for a log.
-export fn bad_reply_text(problem: BadReply) -> Text { "{problem}" }

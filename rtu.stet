@@ -15,6 +15,7 @@ must not panic
 part proofs/checksums
 
 import crc
+import ./replies { BadReply }
 
 pub const address_count = 65_536
 
@@ -70,36 +71,6 @@ pub fn Write.count(self) -> Size { @payload.count() }
 pub type WriteReply =
   | confirmed
   | refused(u8)  // The device's exception code, which is never 4, 5 or 11.
-
-// Why some bytes aren't a reply to the request, or don't say whether a write was made.
-pub type BadReply =
-  | too_short
-  | bad_checksum
-  | wrong_unit
-  | wrong_function
-  | wrong_size
-  // It confirms another address, count, value or mask. Only a write gets this.
-  | wrong_confirmation
-  // Only a write gets these three exceptions as bad replies, since it may have been made.
-  | device_failure   // Exception 4: the device failed while it was acting.
-  | acknowledged     // Exception 5: the device accepted the write, and is still working on it.
-  | gateway_timeout  // Exception 11: a gateway got no answer from the device.
-
-BadReply is Shown {
-  fn text(self) -> Text {
-    match self {
-      :too_short => "the reply is too short to be a Modbus frame"
-      :bad_checksum => "the reply's checksum is wrong"
-      :wrong_unit => "the reply is from another unit"
-      :wrong_function => "the reply is for another function"
-      :wrong_size => "the reply's size doesn't fit the request"
-      :wrong_confirmation => "the reply confirms another address, count or value"
-      :device_failure => "the write may have been made: server device failure"
-      :acknowledged => "the write may have been made: acknowledge"
-      :gateway_timeout => "the write may have been made: gateway target device failed to respond"
-    }
-  }
-}
 
 const crc_table = crc.Crc.of(0xa001)
 

@@ -2,7 +2,8 @@
 
 must not panic
 
-import ./rtu { BadReply, Masks, Unit, Write, WriteReply }
+import ./replies { BadReply }
+import ./rtu { Masks, Unit, Write, WriteReply }
 import ./setting { Accepted }
 
 // It keeps its own copy of what it needs from the map, and never changes, so it can be sent again.
