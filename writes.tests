@@ -1,49 +1,10 @@
 import ./builders { device, flag, float, forbid, integer, read_only, setting, text, writable_flag }
-import ./formats { Encoding, Order, Scale, Value }
-import ./helpers { answer, bytes, confirmation, hex, masked, written }
+import ./formats { Scale }
+import ./helpers { answer, bytes, hex, masked, written }
 import ./henhouse { plan, plan_error_text }
-import ./register_map { AddressRange, BadMap, Overlap, ValueRange }
+import ./register_map { BadMap, Overlap, ValueRange }
 import ./request { Sample }
-import ./rtu { Bank }
-import ./write_error { write_error_text }
-
-fn house(max_write_registers: Int = 3) -> RegisterMap {
-  tenths = integer(:int16, scale: Scale { divisor: 10 })
-  from_fahrenheit = integer(:int16, scale: Scale { multiplier: 5, offset: -160, divisor: 9 })
-  readings = [
-    setting("target", 10, tenths, 15.0, 32.0),
-    setting("night_offset", 11, tenths, -5.0, 5.0),
-    setting("ration", 12, integer(:uint32, :low_first, Scale { divisor: 100 }), 0.0, 5000.0),
-    setting("ammonia_alarm", 15, float(), 5.0, 25.1),
-    setting("heater", 20, integer(:uint16), 0.0, 100.0),
-    setting("brooder", 30, from_fahrenheit, 15.0, 21.0),
-    setting("airflow", 40, integer(:uint16, missing: [9999]), 0.0, 70_000.0),
-    read_only("flock_age", 50, integer(:uint16)),
-  ]
-
-  device(readings, [forbid(20, 20)], max_registers: 125, max_write_registers: max_write_registers)
-}
-
-fn set(map: RegisterMap, pairs: [(Str, F64)]) -> List<WriteRequest> fails WriteError {
-  plan_writes(map, pairs.map(((name, number)) => Change { name, number }))
-}
-
-fn shown(requests: [WriteRequest]) -> List<Text> {
-  requests.map(request => {
-    settings = request.settings().map(each => "{each.name} {each.value}")
-    "{hex(request.frame())}: {settings.join(", ")}"
-  })
-}
-
-fn write_complaint(map: RegisterMap, pairs: [(Str, F64)]) -> Text {
-  _ = set(map, pairs) catch problem { return write_error_text(problem) }
-  "no complaint"
-}
-
-fn expect_fault(map: RegisterMap, pairs: [(Str, F64)], name: Str, fault: Fault) {
-  is_flag = map.readings.any(reading => reading.name == name and reading.format is :flag(_))
-  expect set(map, pairs) fails :bad_change(bad) and bad == BadChange { name, fault, is_flag }
-}
+import ./write_helpers { expect_fault, flag_house, house, set, shown, write_complaint }
 
 test "one setting, and its replies" {
   requests = set(house(), [("target", 21.5)])
@@ -205,21 +166,6 @@ test "the write limit is apart from the read limit" {
   map = RegisterMap { ..house(), max_registers: 1 }
   expect set(map, [("ration", 1.0)]).size == 1
   expect plan(map, ["ration"]) fails :too_wide("ration")
-}
-
-fn flag_house(max_write_registers: Int = 3) -> RegisterMap {
-  tenths = integer(:int16, scale: Scale { divisor: 10 })
-  readings = [
-    setting("target", 10, tenths, 15.0, 32.0),
-    writable_flag("feeder", 11, 3),
-    writable_flag("lights", 11, 0),
-    read_only("door_open", 11, flag(8)),
-    setting("night_offset", 12, tenths, -5.0, 5.0),
-    setting("alarm_reset", 13, flag(15), 1.0, 1.0),
-    writable_flag("heater_on", 20, 0),
-  ]
-
-  RegisterMap { ..house(max_write_registers), readings }
 }
 
 test "one flag is switched on or off" {
@@ -492,240 +438,4 @@ test "whatever stops a change, the message is true of that kind of setting and t
   }
 
   expect is_true
-}
-
-// A small device's settings, from the lowest address up. Most of them touch, and most are changed.
-type Die = Int where 0 <= it < 6
-data Slot { encoding: Encoding?, word_order: Order, gap: Die, skip: Die, number: i16, rank: u8 }
-
-// A change as the model sees it.
-data Wish { name: Text, address: Int, width: Int, number: F64, value: F64, rank: u8 }
-
-// The scale is (raw * -2 + 6) / 8, and a number is in sixteenths, so every step here is exact.
-fn small_house(slots: [Slot], limit: Int) -> (RegisterMap, List<Wish>) {
-  scale = Scale { multiplier: -2, offset: 6, divisor: 8 }
-  var readings = List<Reading>(), wishes = List<Wish>(), address = 0
-  for i, slot in slots.first_items(12) {
-    if slot.gap == 5 { address += 1 }
-    is_unsigned = slot.encoding is some(:uint16 | :uint32)
-    quarters = if is_unsigned { Int(slot.number).abs() } else { Int(slot.number) }
-    number = F64(12 - quarters) / 16.0
-
-    var format = float(slot.word_order, scale), value = number
-    if slot.encoding is some(encoding) {
-      format = integer(encoding, slot.word_order, scale)
-      value = F64(3 - quarters.sign() * ((quarters.abs() + 2) / 4)) / 4.0
-    }
-
-    width = if slot.encoding is some(:uint16 | :int16) { 1 } else { 2 }
-    readings.push(setting("s{i}", address, format, -5000.0, 5000.0))
-    if slot.skip != 5 {
-      wishes.push(Wish { name: "s{i}", address, width, number, value, rank: slot.rank })
-    }
-
-    address += width
-  }
-
-  (RegisterMap { ..house(limit), forbidden: [], readings: readings.reversed() }, wishes)
-}
-
-fn plan_wishes(map: RegisterMap, wishes: [Wish]) -> List<WriteRequest> fails WriteError {
-  shuffled = wishes.sorted_by(wish => wish.rank)
-  plan_writes(map, shuffled.map(wish => Change { name: wish.name, number: wish.number }))
-}
-
-// The addresses of each request, with each setting joining the last request if it can.
-fn grouped_addresses(wishes: [Wish], limit: Int) -> List<List<Int>> {
-  var groups = List<List<Int>>()
-  for wish in wishes {
-    joins =
-      groups.last() is some(last) and last.has(wish.address - 1) and last.size + wish.width <= limit
-    if not joins { groups.push([]) }
-    for i in 0..wish.width { groups[groups.size - 1].push(wish.address + i) }
-  }
-
-  groups
-}
-
-test "a device's named registers change and no others, and each polls as it was promised" (
-  slots: List<Slot>,
-  spare: Die,
-) {
-  limit = 2 + spare
-  (map, wishes) = small_house(slots, limit)
-  requests = plan_wishes(map, wishes)
-  expect requests.map(request => written(request.frame()).map(change => change.0))
-    == grouped_addresses(wishes, limit)
-  expect requests.flat_map(request => request.settings()).map(each => (each.name, each.value))
-    == wishes.map(wish => (wish.name, wish.value))
-
-  var registers = List.filled(36, u16(0xffff))
-  for request in requests {
-    for (address, word) in written(request.frame()) { registers[address] = word }
-    expect request.check_reply(confirmation(request.frame())) == :confirmed
-  }
-
-  for wish in wishes {
-    poll = plan(map, [wish.name])[0]
-    expect poll.decode(answer(poll.frame(), (_, address) => registers[address]))
-      == :samples([Sample { name: wish.name, value: :measurement(wish.value) }])
-  }
-}
-
-test "changes fail exactly if a setting is too wide or forbidden, wherever the ranges lie" (
-  slots: List<Slot>,
-  spare: Die,
-  gaps: List<(Bank, u8, Die)>,
-) {
-  limit = 1 + spare
-  (open, wishes) = small_house(slots, limit)
-  forbidden = gaps.first_items(3).map(((bank, first, more)) => {
-    AddressRange { bank, first: first % 24, last: first % 24 + more }
-  })
-
-  var faults = List<BadChange>()
-  for wish in wishes {
-    if wish.width > limit {
-      faults.push(BadChange { name: wish.name, fault: :too_wide, is_flag: false })
-    }
-
-    for address in wish.address..wish.address + wish.width {
-      if forbidden.any(range => range.bank is :holding and range.first <= address <= range.last) {
-        faults.push(BadChange { name: wish.name, fault: :forbidden, is_flag: false })
-      }
-    }
-  }
-
-  map = RegisterMap { ..open, forbidden }
-  if faults.is_empty() {
-    expect plan_wishes(map, wishes).size == grouped_addresses(wishes, limit).size
-  } else {
-    expect plan_wishes(map, wishes) fails :bad_change(bad) and faults.has(bad)
-  }
-}
-
-// A register that's a number, or has up to four flags. A flag's codes use only those four bits.
-type Nibble = Int where 0 <= it < 16
-data Switch { is_named: Bool, is_on: Bool, code: Nibble?, rank: u8 }
-type Register = number(u8) | flags([Switch; 4])
-
-const flag_bits = [0, 7, 8, 15]
-
-fn spread(nibble: Int) -> Int {
-  var word = 0
-  for i, bit in flag_bits { word += nibble / 2.pow(i) % 2 * 2.pow(bit) }
-  word
-}
-
-// What the register should hold afterward, worked out a bit at a time and with no masks.
-fn switched(before: Int, switches: [Switch]) -> Int {
-  var word = before
-  for i, switch in switches {
-    worth = 2.pow(flag_bits[i])
-    if switch.is_named {
-      word += (if switch.is_on { worth } else { 0 }) - word / worth % 2 * worth
-    }
-  }
-
-  word
-}
-
-// The map and the wishes for registers that follow one another from address 0.
-fn mixed_house(registers: [Register], limit: Int) -> (RegisterMap, List<Wish>) {
-  var readings = List<Reading>(), wishes = List<Wish>()
-  for address, register in registers {
-    match register {
-      :number(n) => {
-        name = "n{address}"
-        readings.push(setting(name, address, integer(:uint16), 0.0, 255.0))
-        wishes.push(Wish { name, address, width: 1, number: F64(n), value: F64(n), rank: n })
-      }
-      :flags(switches) => for i, switch in switches {
-        (name, number) = ("f{address}.{i}", if switch.is_on { 1.0 } else { 0.0 })
-        missing: List<Int> = if switch.code is some(code) { [spread(code)] } else { [] }
-        readings.push(writable_flag(name, address, flag_bits[i], missing))
-        if switch.is_named {
-          wishes.push(Wish { name, address, width: 1, number, value: number, rank: switch.rank })
-        }
-      }
-    }
-  }
-
-  (RegisterMap { ..house(limit), forbidden: [], readings: readings.reversed() }, wishes)
-}
-
-// The named flags that would poll as absent, found by trying all that their registers could hold.
-fn flags_at_risk(registers: [Register]) -> List<Text> {
-  var names = List<Text>()
-  for address, register in registers {
-    :flags(switches) = register else continue
-    outcomes = List.filled_by(16, before => switched(spread(before), switches))
-    for i, switch in switches {
-      if switch.is_named and switch.code is some(code) and outcomes.has(spread(code)) {
-        names.push("f{address}.{i}")
-      }
-    }
-  }
-
-  names
-}
-
-test "flags among numbers change just their own bits and poll as promised, or else risk a code" (
-  drawn: List<Register>,
-  spare: Die,
-  before: u16,
-) {
-  registers = drawn.first_items(each(1, 3, 8))
-  (map, wishes) = mixed_house(registers, 1 + spare)
-  at_risk = flags_at_risk(registers)
-  if not at_risk.is_empty() {
-    expect plan_wishes(map, wishes) fails :bad_change(bad)
-      and bad.fault is :missing_code
-      and at_risk.has(bad.name)
-    return
-  }
-
-  requests = plan_wishes(map, wishes)
-  expect requests.flat_map(request => request.settings()).map(each => (each.name, each.value))
-    == wishes.map(wish => (wish.name, wish.value))
-
-  var contents = List.filled(registers.size, before)
-  var masked_at = List<Int>(), written_at = List<List<Int>>()
-  for request in requests {
-    frame = request.frame()
-    if frame[1] == 22 {
-      address = Int(frame.load_be16(2))
-      contents[address] = masked(frame, contents[address])
-      masked_at.push(address)
-    } else {
-      for (address, word) in written(frame) { contents[address] = word }
-      written_at.push(written(frame).map(change => change.0))
-    }
-
-    expect request.check_reply(confirmation(frame)) == :confirmed
-  }
-
-  numbers = wishes.filter(wish => registers[wish.address] is :number(_))
-  expect written_at == grouped_addresses(numbers, 1 + spare)
-  expect masked_at.size == registers.count(
-    register => register is :flags(switches) and switches.any(switch => switch.is_named)
-  )
-  for address, register in registers {
-    expect Int(contents[address]) == match register {
-      :number(n) => Int(n)
-      :flags(switches) => switched(before, switches)
-    }
-  }
-
-  for wish in wishes {
-    poll = plan(map, [wish.name])[0]
-    value: Value = if numbers.has(wish) {
-      :measurement(wish.value)
-    } else {
-      :flag(wish.value == 1.0)
-    }
-
-    expect poll.decode(answer(poll.frame(), (_, address) => contents[address]))
-      == :samples([Sample { name: wish.name, value }])
-  }
 }
