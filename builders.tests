@@ -40,6 +40,13 @@ pub fn writable_flag(name: Str, address: Int, bit: Int, missing: [Int] = []) -> 
   setting(name, address, flag(bit, missing), 0.0, 1.0)
 }
 
+// A number of two registers, for a test that's only about where it lies.
+pub fn counter(name: Str, address: Int) -> Reading { read_only(name, address, integer(:uint32)) }
+
+pub fn writable_counter(name: Str, address: Int) -> Reading {
+  setting(name, address, integer(:uint32), 0.0, 9.0)
+}
+
 pub fn forbid(first: Int, last: Int, bank: Bank = :holding) -> AddressRange {
   AddressRange { bank, first, last }
 }

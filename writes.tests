@@ -6,17 +6,13 @@ import ./register_map { BadMap, Overlap, ValueRange }
 import ./request { Sample }
 import ./write_helpers { expect_fault, flag_house, house, set, shown, write_complaint }
 
-test "one setting, and its replies" {
-  requests = set(house(), [("target", 21.5)])
-  expect shown(requests) == ["11 06 00 0a 00 d7 eb 06: target 21.5"]
+// ---- Numbers and their requests ----
 
-  request = requests[0]
-  expect request.reply_size() == 8
-  expect request.check_reply(bytes("11 06 00 0a 00 d7 eb 06")) == :confirmed
-  expect request.check_reply(bytes("11 86 03 03 a4")) == :refused(3)
-  expect request.check_reply(bytes("11 06 00 0a 00 d2 2b 05")) fails :wrong_confirmation
-  expect request.check_reply(bytes("11 06 00 0a 00 d7 eb 07")) fails :bad_checksum
+test "one number is written by function 6" {
+  expect shown(set(house(), [("target", 21.5)])) == ["11 06 00 0a 00 d7 eb 06: target 21.5"]
 }
+
+test "no changes give no requests" { expect set(house(), []).is_empty() }
 
 test "neighbors share a request, up to the write limit" {
   pairs = [("ration", 1234.56), ("night_offset", -1.25), ("target", 21.25)]
@@ -25,9 +21,6 @@ test "neighbors share a request, up to the write limit" {
     "11 10 00 0a 00 02 04 00 d5 ff f3 37 5d: target 21.3, night_offset -1.3",
     "11 10 00 0c 00 02 04 e2 40 00 01 51 56: ration 1234.56",
   ]
-  expect requests[1].reply_size() == 8
-  expect requests[1].check_reply(bytes("11 10 00 0c 00 02 83 5b")) == :confirmed
-  expect requests[0].check_reply(bytes("11 10 00 0c 00 02 83 5b")) fails :wrong_confirmation
 
   expect shown(set(house(4), pairs)) == [
     "11 10 00 0a 00 04 08 00 d5 ff f3 e2 40 00 01 dc d5: target 21.3, night_offset -1.3, ration 1234.56",
@@ -42,6 +35,26 @@ test "a write never passes over a setting that wasn't named, or splits one" {
   ]
   expect_fault(house(1), pairs, "ration", :too_wide)
 }
+
+test "the longest write can end at the last address" {
+  readings =
+    List.filled_by(124, i => setting("s{i}", 65_412 + i, integer(:uint16), 0.0, 9.0)).reversed()
+  requests = plan_writes(RegisterMap { ..house(123), readings }, readings.map(reading => Change {
+    name: reading.name,
+    number: 9.0,
+  }))
+
+  expect requests.map(request => request.frame().size) == [255, 8]
+  expect written(requests[1].frame()) == [(65_535, 9)]
+}
+
+test "the write limit is apart from the read limit" {
+  map = RegisterMap { ..house(), max_registers: 1 }
+  expect set(map, [("ration", 1.0)]).size == 1
+  expect plan(map, ["ration"]) fails :too_wide("ration")
+}
+
+// ---- Ranges and rounding ----
 
 test "the top of a range" {
   expect shown(set(house(), [("ammonia_alarm", 25.1)]))
@@ -67,106 +80,37 @@ test "a number in range may still not be one that the register can take" {
   expect_fault(house(), [("airflow", each(9999.0, 9998.6))], "airflow", :missing_code)
 }
 
-test "one bad change fails them all, and is the one that's named" {
-  (name, number, fault) = each(
-    ("heater", 1.0, Fault.forbidden),
-    ("flock_age", 30.0, Fault.not_writable),
-    ("Target", 21.5, Fault.unknown_name),
-    ("target", 21.5, Fault.given_twice),
-  )
-  expect_fault(house(), [("target", 21.5), (name, number)], name, fault)
-  expect_fault(house(), [(name, number), ("target", 21.5)], name, fault)
+fn ammonia() -> Reading { setting("ammonia", 15, float(), 5.1, 25.1) }
+
+test "a float that was set to an end of its range can be written back as it polls" {
+  map = device([ammonia()])
+  expect shown(set(map, [("ammonia", each(25.1, 25.100000381469727, 25.10000038))]))
+    == ["11 10 00 0f 00 02 04 41 c8 cc cd e6 78: ammonia 25.100000381469727"]
+  expect shown(set(map, [("ammonia", each(5.1, 5.099999904632568))]))
+    == ["11 10 00 0f 00 02 04 40 a3 33 33 56 28: ammonia 5.099999904632568"]
 }
 
-test "no changes give no requests" { expect set(house(), []).is_empty() }
-
-// A mistake fails every plan, whether it asks for all of the map or for nothing.
-fn expect_mistake(map: RegisterMap, mistake: BadMap) {
-  for names in [map.readings.map(reading => reading.name), []] {
-    changes = names.map(name => Change { name, number: 1.0 })
-    expect plan(map, names) fails :bad_map(found) and found == mistake
-    expect plan_writes(map, changes) fails :bad_map(problem) and problem == mistake
-  }
-
-  // It also comes before a name that the map doesn't have.
-  expect plan(map, ["foxes"]) fails :bad_map(found) and found == mistake
-  expect set(map, [("foxes", 1.0)]) fails :bad_map(problem) and problem == mistake
-}
-
-test "a mistake in the settings fails a poll as well as a write" {
-  expect_mistake(house(each(0, 124)), :bad_write_limit)
-
-  var in_input = house(), backward = house(), shared = house()
-  in_input.readings[0].bank = :input
-  expect_mistake(in_input, :cannot_be_writable("target"))
-  backward.readings[0].writable = ValueRange { lowest: 32.0, highest: 15.0 }
-  expect_mistake(backward, :bad_value_range("target"))
-  shared.readings[1].address = 13
-  expect_mistake(shared, :shared_register(Overlap { first: "night_offset", second: "ration" }))
-}
-
-test "a map with no settings needs no write limit, and polls the same" {
-  readings = house().readings.map(reading => Reading { ..reading, writable: none })
-  plain = RegisterMap { unit: 17, max_registers: 125, forbidden: house().forbidden, readings }
-  expect_fault(plain, [("target", 21.5)], "target", :not_writable)
-
-  requests = plan(each(plain, house()), ["target", "ration", "flock_age"])
-  expect requests.map(request => (request.query.start, request.query.count, request.names()))
-    == [(10, 4, ["target", "ration"]), (50, 1, ["flock_age"])]
-}
-
-test "the log says which change can't be made, and why" {
-  expect write_complaint(house(0), [])
-    == "bad register map: max_write_registers isn't from 1 to 123"
-  expect write_complaint(house(), [("foxes", 0.0)]) == "can't set foxes: the map has no such name"
-  expect write_complaint(house(), [("flock_age", 1.0)]) == "can't set flock_age: it isn't writable"
-  expect write_complaint(house(), [("ration", 1.0), ("ration", 2.0)])
-    == "can't set ration: it's given twice"
-  expect write_complaint(house(1), [("ration", 1.0)])
-    == "can't set ration: it has more registers than the device takes in one write"
-  expect write_complaint(house(), [("heater", 1.0)])
-    == "can't set heater: it's at a forbidden address"
-  expect write_complaint(house(), [("brooder", 21.0)])
-    == "can't set brooder: the number is outside its range, or would be once it's rounded"
-  expect write_complaint(house(), [("airflow", 65_536.0)])
-    == "can't set airflow: its registers can't hold the number"
-  expect write_complaint(house(), [("airflow", 9999.0)])
-    == "can't set airflow: the number would be stored as a missing-value code"
-}
-
-test "only a forbidden holding register stops a write, at either end of a setting" {
-  forbidding = [forbid(14, 14), forbid(0, 99, :input), forbid(2, 11), forbid(3, 4)]
-  map = RegisterMap { ..house(), forbidden: forbidding }
-  expect set(map, [("ration", 1.0), ("ammonia_alarm", 9.0)]).size == 2
-  expect_fault(map, [("night_offset", 1.0)], "night_offset", :forbidden)
-
-  address = each(12, 13)
-  half = forbid(address, address)
+test "the next float beyond either end is out of range, and an integer gets no exception" {
   expect_fault(
-    RegisterMap { ..map, forbidden: forbidding + [half] },
-    [("ration", 1.0)],
-    "ration",
-    :forbidden,
+    device([ammonia()]),
+    [("ammonia", each(25.100002, 5.099999))],
+    "ammonia",
+    :out_of_range,
   )
+  expect_fault(house(), [("target", 32.01)], "target", :out_of_range)
 }
 
-test "the longest write can end at the last address" {
-  readings =
-    List.filled_by(124, i => setting("s{i}", 65_412 + i, integer(:uint16), 0.0, 9.0)).reversed()
-  requests = plan_writes(RegisterMap { ..house(123), readings }, readings.map(reading => Change {
-    name: reading.name,
-    number: 9.0,
-  }))
-
-  expect requests.map(request => request.frame().size) == [255, 8]
-  expect written(requests[1].frame()) == [(65_535, 9)]
+test "a float's ends can be written back though its scale turns them around" {
+  format = float(:low_first, Scale { multiplier: -1, divisor: 10 })
+  map = device([setting("vacuum", 20, format, -2.51, -0.51)])
+  expect shown(set(map, [("vacuum", each(-2.51, -2.5100000381469725))]))
+    == ["11 10 00 14 00 02 04 cc cd 41 c8 38 f9: vacuum -2.5100000381469725"]
+  expect shown(set(map, [("vacuum", each(-0.51, -0.5099999904632568))]))
+    == ["11 10 00 14 00 02 04 33 33 40 a3 29 62: vacuum -0.5099999904632568"]
+  expect_fault(map, [("vacuum", each(-2.5100002, -0.5099999))], "vacuum", :out_of_range)
 }
 
-test "the write limit is apart from the read limit" {
-  map = RegisterMap { ..house(), max_registers: 1 }
-  expect set(map, [("ration", 1.0)]).size == 1
-  expect plan(map, ["ration"]) fails :too_wide("ration")
-}
+// ---- Flags and their requests ----
 
 test "one flag is switched on or off" {
   expect shown(set(flag_house(), [("lights", 1.0)])) == ["11 16 00 0b ff fe 00 01 c2 ef: lights 1"]
@@ -174,16 +118,6 @@ test "one flag is switched on or off" {
   off = set(flag_house(), [("lights", each(0.0, -0.0))])
   expect shown(off) == ["11 16 00 0b ff fe 00 00 03 2f: lights 0"]
   expect off[0].settings()[0].value.bits() == 0
-}
-
-test "a flag's replies" {
-  request = set(flag_house(), [("lights", 1.0)])[0]
-  expect request.reply_size() == 10
-  expect request.check_reply(bytes("11 16 00 0b ff fe 00 01 c2 ef")) == :confirmed
-  expect request.check_reply(bytes("11 96 01 8f a5")) == :refused(1)
-  expect request.check_reply(bytes("11 16 00 0b ff fe 00 00 03 2f")) fails :wrong_confirmation
-  expect request.check_reply(bytes("11 16 00 0b ff f6 00 01 43 2d")) fails :wrong_confirmation
-  expect request.check_reply(bytes("11 16 00 0b ff fe fb 2b")) fails :wrong_size
 }
 
 test "the flags of a register share a request, and leave its other bits alone" {
@@ -210,41 +144,7 @@ test "flags take their place among numbers by address, and never share a request
   ]
 }
 
-test "numbers and flags are written and polled between forbidden ranges that are in any order" {
-  readings = [
-    setting("a", 10, integer(:uint16), 0.0, 9.0),
-    setting("b", 14, integer(:uint16), 0.0, 9.0),
-    writable_flag("lights", 11, 0),
-    writable_flag("fan", 12, 15),
-  ]
-  map = device(readings, [forbid(13, 13), forbid(0, 9), forbid(15, 99), forbid(0, 99, :input)])
-  expect shown(set(map, [("b", 2.0), ("fan", 1.0), ("lights", 0.0), ("a", 1.0)])) == [
-    "11 06 00 0a 00 01 6a 98: a 1",
-    "11 16 00 0b ff fe 00 00 03 2f: lights 0",
-    "11 16 00 0c 7f ff 80 00 af 2f: fan 1",
-    "11 06 00 0e 00 02 6b 58: b 2",
-  ]
-  expect plan(map, ["a", "b", "lights", "fan"]).map(request => hex(request.frame()))
-    == ["11 03 00 0a 00 03 27 59", "11 03 00 0e 00 01 e7 59"]
-}
-
-test "one bad flag fails every change, and is the one that's named" {
-  (name, number, fault) = each(
-    ("lights", 0.5, Fault.does_not_fit),
-    ("lights", 2.0, Fault.out_of_range),
-    ("lights", F64.nan(), Fault.out_of_range),
-    ("alarm_reset", 0.0, Fault.out_of_range),
-    ("door_open", 1.0, Fault.not_writable),
-    ("heater_on", 1.0, Fault.forbidden),
-  )
-  expect_fault(flag_house(), [("target", 21.5), (name, number)], name, fault)
-  expect_fault(
-    flag_house(),
-    [("target", 21.5), ("lights", 1.0), ("lights", 1.0)],
-    "lights",
-    :given_twice,
-  )
-}
+// ---- A flag's missing-value codes ----
 
 fn with_codes_for_lights(missing: [Int]) -> RegisterMap {
   var map = flag_house()
@@ -292,6 +192,103 @@ test "a flag that its codes stop both ways can be mapped twice, to poll it and t
     ])
 }
 
+// ---- Forbidden addresses ----
+
+test "only a forbidden holding register stops a write, at either end of a setting" {
+  forbidding = [forbid(14, 14), forbid(0, 99, :input), forbid(2, 11), forbid(3, 4)]
+  map = RegisterMap { ..house(), forbidden: forbidding }
+  expect set(map, [("ration", 1.0), ("ammonia_alarm", 9.0)]).size == 2
+  expect_fault(map, [("night_offset", 1.0)], "night_offset", :forbidden)
+
+  address = each(12, 13)
+  half = forbid(address, address)
+  expect_fault(
+    RegisterMap { ..map, forbidden: forbidding + [half] },
+    [("ration", 1.0)],
+    "ration",
+    :forbidden,
+  )
+}
+
+test "numbers and flags are written and polled between forbidden ranges that are in any order" {
+  readings = [
+    setting("a", 10, integer(:uint16), 0.0, 9.0),
+    setting("b", 14, integer(:uint16), 0.0, 9.0),
+    writable_flag("lights", 11, 0),
+    writable_flag("fan", 12, 15),
+  ]
+  map = device(readings, [forbid(13, 13), forbid(0, 9), forbid(15, 99), forbid(0, 99, :input)])
+  expect shown(set(map, [("b", 2.0), ("fan", 1.0), ("lights", 0.0), ("a", 1.0)])) == [
+    "11 06 00 0a 00 01 6a 98: a 1",
+    "11 16 00 0b ff fe 00 00 03 2f: lights 0",
+    "11 16 00 0c 7f ff 80 00 af 2f: fan 1",
+    "11 06 00 0e 00 02 6b 58: b 2",
+  ]
+  expect plan(map, ["a", "b", "lights", "fan"]).map(request => hex(request.frame()))
+    == ["11 03 00 0a 00 03 27 59", "11 03 00 0e 00 01 e7 59"]
+}
+
+test "of the settings that can't be reached, the lowest by address and then by bit is named" {
+  map = RegisterMap { ..flag_house(), forbidden: [forbid(11, 12)] }
+  expect_fault(map, [("night_offset", 1.0), ("feeder", 1.0), ("lights", 1.0)], "lights", :forbidden)
+}
+
+// ---- Bad changes and bad maps ----
+
+test "one bad change fails them all, and is the one that's named" {
+  (name, number, fault) = each(
+    ("heater", 1.0, Fault.forbidden),
+    ("flock_age", 30.0, Fault.not_writable),
+    ("Target", 21.5, Fault.unknown_name),
+    ("target", 21.5, Fault.given_twice),
+  )
+  expect_fault(house(), [("target", 21.5), (name, number)], name, fault)
+  expect_fault(house(), [(name, number), ("target", 21.5)], name, fault)
+}
+
+test "one bad flag fails every change, and is the one that's named" {
+  (name, number, fault) = each(
+    ("lights", 0.5, Fault.does_not_fit),
+    ("lights", 2.0, Fault.out_of_range),
+    ("lights", F64.nan(), Fault.out_of_range),
+    ("alarm_reset", 0.0, Fault.out_of_range),
+    ("door_open", 1.0, Fault.not_writable),
+    ("heater_on", 1.0, Fault.forbidden),
+  )
+  expect_fault(flag_house(), [("target", 21.5), (name, number)], name, fault)
+  expect_fault(
+    flag_house(),
+    [("target", 21.5), ("lights", 1.0), ("lights", 1.0)],
+    "lights",
+    :given_twice,
+  )
+}
+
+// A mistake fails every plan, whether it asks for all of the map or for nothing.
+fn expect_mistake(map: RegisterMap, mistake: BadMap) {
+  for names in [map.readings.map(reading => reading.name), []] {
+    changes = names.map(name => Change { name, number: 1.0 })
+    expect plan(map, names) fails :bad_map(found) and found == mistake
+    expect plan_writes(map, changes) fails :bad_map(problem) and problem == mistake
+  }
+
+  // It also comes before a name that the map doesn't have.
+  expect plan(map, ["foxes"]) fails :bad_map(found) and found == mistake
+  expect set(map, [("foxes", 1.0)]) fails :bad_map(problem) and problem == mistake
+}
+
+test "a mistake in the settings fails a poll as well as a write" {
+  expect_mistake(house(each(0, 124)), :bad_write_limit)
+
+  var in_input = house(), backward = house(), shared = house()
+  in_input.readings[0].bank = :input
+  expect_mistake(in_input, :cannot_be_writable("target"))
+  backward.readings[0].writable = ValueRange { lowest: 32.0, highest: 15.0 }
+  expect_mistake(backward, :bad_value_range("target"))
+  shared.readings[1].address = 13
+  expect_mistake(shared, :shared_register(Overlap { first: "night_offset", second: "ration" }))
+}
+
 test "two writable flags on one bit, or one in the input registers, are a mistake in the map" {
   var same_bit = flag_house(), in_input = flag_house()
   same_bit.readings[1] = writable_flag("feeder", 11, 0)
@@ -300,142 +297,12 @@ test "two writable flags on one bit, or one in the input registers, are a mistak
   expect_mistake(in_input, :cannot_be_writable("lights"))
 }
 
-test "exceptions 4, 5 and 11 to a write are bad replies, each with its own reason" {
-  target = set(house(), [("target", 21.5)])[0]
-  expect target.check_reply(bytes("11 86 04 42 66")) fails :device_failure
-  expect target.check_reply(bytes("11 86 05 83 a6")) fails :acknowledged
-  expect target.check_reply(bytes("11 86 0b 02 62")) fails :gateway_timeout
+test "a map with no settings needs no write limit, and polls the same" {
+  readings = house().readings.map(reading => Reading { ..reading, writable: none })
+  plain = RegisterMap { unit: 17, max_registers: 125, forbidden: house().forbidden, readings }
+  expect_fault(plain, [("target", 21.5)], "target", :not_writable)
 
-  ration = set(house(), [("ration", 1.0)])[0]
-  expect ration.check_reply(bytes("11 90 05 8d c6")) fails :acknowledged
-  lights = set(flag_house(), [("lights", 1.0)])[0]
-  expect lights.check_reply(bytes("11 96 0b 0f a2")) fails :gateway_timeout
-}
-
-test "a write's other exceptions are refusals, as are all of a poll's, and damage comes first" {
-  target = set(house(), [("target", 21.5)])[0]
-  expect target.check_reply(bytes("11 86 02 c2 64")) == :refused(2)
-  expect target.check_reply(bytes("11 86 06 c3 a7")) == :refused(6)
-  expect target.check_reply(bytes("11 86 0a c3 a2")) == :refused(10)
-  expect target.check_reply(bytes("11 86 05 83 a7")) fails :bad_checksum
-  expect target.check_reply(bytes("11 90 05 8d c6")) fails :wrong_function
-
-  poll = plan(house(), ["target"])[0]
-  expect poll.decode(bytes("11 83 04 41 36")) == :refused(4)
-  expect poll.decode(bytes("11 83 0b 01 32")) == :refused(11)
-}
-
-fn ration() -> Reading {
-  setting("ration", 12, integer(:uint32, scale: Scale { divisor: 100 }), 0.0, 5000.0)
-}
-
-test "a setting over part of a number or a text that isn't writable is a mistake that names both" {
-  (address, format) =
-    each((13, integer(:uint16)), (12, integer(:uint16)), (11, integer(:uint32)), (10, text(6)))
-  pair: List<Reading> = [ration(), read_only("flock_age", address, format)]
-  map = device(each(pair, pair.reversed()))
-
-  expect plan(map, []) fails :bad_map(_)
-  expect set(map, [("ration", 1234.56)]) fails :bad_map(problem)
-    and "{problem}".contains("ration")
-    and "{problem}".contains("flock_age")
-}
-
-test "a setting may lie on the very same registers, around a flag, or beside anything" {
-  map = device([
-    ration(),
-    read_only("ration_raw", 12, integer(:uint32, :low_first)),
-    read_only("odd", 13, flag(0)),
-    read_only("flock_age", 14, integer(:uint16)),
-    read_only("eggs", 13, integer(:uint16), :input),
-    read_only("status", 20, integer(:uint32)),
-    writable_flag("lights", 21, 0),
-  ])
-  expect shown(set(map, [("ration", 1234.56)]))
-    == ["11 10 00 0c 00 02 04 00 01 e2 40 bf aa: ration 1234.56"]
-}
-
-test "a text changes with a number on exactly its registers, and can't have one more" {
-  tag = setting("tag", 12, integer(:uint32), 0.0, 4_294_967_295.0)
-  map = device([tag, read_only("label", 12, text(2))])
-  expect shown(set(map, [("tag", 1_214_606_963.0)]))
-    == ["11 10 00 0c 00 02 04 48 65 6e 73 cd 00: tag 1214606963"]
-  expect plan(map, ["tag", "label"])[0].decode(bytes("11 03 04 48 65 6e 73 81 c8")) == :samples([
-    Sample { name: "tag", value: :measurement(1_214_606_963.0) },
-    Sample { name: "label", value: :text("Hens") },
-  ])
-
-  longer = device([tag, read_only("label", 12, text(3))])
-  message = "bad register map: the setting tag overlaps label, but their registers aren't the same"
-  expect write_complaint(longer, [("tag", 1_214_606_963.0)]) == message
-  expect plan(longer, ["tag", "label"]) fails :bad_map(problem)
-    and plan_error_text(:bad_map(problem)) == message
-}
-
-fn ammonia() -> Reading { setting("ammonia", 15, float(), 5.1, 25.1) }
-
-test "a float that was set to an end of its range can be written back as it polls" {
-  map = device([ammonia()])
-  expect shown(set(map, [("ammonia", each(25.1, 25.100000381469727, 25.10000038))]))
-    == ["11 10 00 0f 00 02 04 41 c8 cc cd e6 78: ammonia 25.100000381469727"]
-  expect shown(set(map, [("ammonia", each(5.1, 5.099999904632568))]))
-    == ["11 10 00 0f 00 02 04 40 a3 33 33 56 28: ammonia 5.099999904632568"]
-}
-
-test "the next float beyond either end is out of range, and an integer gets no exception" {
-  expect_fault(
-    device([ammonia()]),
-    [("ammonia", each(25.100002, 5.099999))],
-    "ammonia",
-    :out_of_range,
-  )
-  expect_fault(house(), [("target", 32.01)], "target", :out_of_range)
-}
-
-test "a float's ends can be written back though its scale turns them around" {
-  format = float(:low_first, Scale { multiplier: -1, divisor: 10 })
-  map = device([setting("vacuum", 20, format, -2.51, -0.51)])
-  expect shown(set(map, [("vacuum", each(-2.51, -2.5100000381469725))]))
-    == ["11 10 00 14 00 02 04 cc cd 41 c8 38 f9: vacuum -2.5100000381469725"]
-  expect shown(set(map, [("vacuum", each(-0.51, -0.5099999904632568))]))
-    == ["11 10 00 14 00 02 04 33 33 40 a3 29 62: vacuum -0.5099999904632568"]
-  expect_fault(map, [("vacuum", each(-2.5100002, -0.5099999))], "vacuum", :out_of_range)
-}
-
-test "a flag's failure is told in a flag's words" {
-  map = device([writable_flag("lights", 17, 0, [0x8000]), writable_flag("feeder", 17, 3)])
-  expect write_complaint(map, [("lights", 0.0)])
-    == "can't set lights: with its other bits, its register could be left holding a missing-value code"
-  expect write_complaint(map, [("lights", 0.5)]) == "can't set lights: a flag takes only 1 or 0"
-  expect shown(set(map, [("lights", 0.0), ("feeder", 1.0)]))
-    == ["11 16 00 11 ff f6 00 08 da e9: lights 0, feeder 1"]
-}
-
-test "whatever stops a change, the message is true of that kind of setting and that number" {
-  code = each(0, 1, 0x8000, 0xffff)
-  format =
-    each(integer(:uint16, missing: [code]), float(missing: [F32(code)]), flag(each(0, 15), [code]))
-  number = each(-1.0, 0.0, 0.5, 1.0, 2.0, 32_768.0, 65_536.0, 1e39, 1e41)
-  map = device([setting("s", 0, format, -1.0, 1e40)])
-
-  is_true = match write_complaint(map, [("s", number)]).trim_prefix("can't set s: ") {
-    "no complaint" => true
-    "the number is outside its range, or would be once it's rounded" => number > 1e40
-    "its registers can't hold the number" => match format {
-      :integer(_) => not 0.0 <= number <= 65_535.0
-      :float(_) => number > 3.5e38
-      else => false
-    }
-    "the number would be stored as a missing-value code" => {
-      format is not :flag(_)
-        and (if format is :integer(_) { number.round() } else { number }) == F64(code)
-    }
-    "a flag takes only 1 or 0" => format is :flag(_) and number != 1.0 and number != 0.0
-    "with its other bits, its register could be left holding a missing-value code" => {
-      format is :flag(flag) and F64(code / 2.pow(flag.bit) % 2) == number
-    }
-    else => false
-  }
-
-  expect is_true
+  requests = plan(each(plain, house()), ["target", "ration", "flock_age"])
+  expect requests.map(request => (request.query.start, request.query.count, request.names()))
+    == [(10, 4, ["target", "ration"]), (50, 1, ["flock_age"])]
 }
