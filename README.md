@@ -189,6 +189,6 @@ Names have to be UTF-8, and each enum has to be one of its constants. That's che
 - That a value polled from a 16-bit integer is written back as the same register.
 - That a setting takes back the value that it polls as, once you've set it. The one gap we know of is a float whose offset cancels all but a ten-millionth of the number. Its value can be stored as the next float, which at an end is out of range.
 - That the commands here refuse a map with a fraction, which test/fractions.sh tries with gcc.
-- The C interface and the callers. hosts/c/checks.c decodes noise on several threads, tries every length of the longest reply, and plans and polls every bit of every register in both banks. Those two million readings take about 10 seconds and 1 GB. It also writes every holding register and polls them back, and switches every bit of them.
+- The C interface and the callers. test/checks.c decodes noise on several threads, tries every length of the longest reply, and plans and polls every bit of every register in both banks. Those two million readings take about 10 seconds and 1 GB. It also writes every holding register and polls them back, and switches every bit of them.
 
 No real controller has been tried.

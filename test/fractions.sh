@@ -21,10 +21,10 @@ expect_refused() {
 }
 
 while read -r command; do
-  compile hosts/c/fractions.c $out/henhouse_rt.c $out/libhenhouse.a -pthread -o $out/fractions
+  compile test/fractions.c $out/henhouse_rt.c $out/libhenhouse.a -pthread -o $out/fractions
   $out/fractions
   for fraction in CODE=-999.9 MULTIPLIER=2.5 OFFSET=0.5 DIVISOR=327.67; do
-    expect_refused -D$fraction hosts/c/fractions.c
+    expect_refused -D$fraction test/fractions.c
   done
 done < $out/commands.txt
 

@@ -1,5 +1,5 @@
-// A map with a code and a scale that look as if they needed fractions. test/fractions.sh also
-// builds it with a fraction in place of each of these numbers.
+// Tests a map with a code and a scale that look as if they needed fractions. fractions.sh runs it,
+// and checks that it doesn't build with a fraction in place of any of these numbers.
 #include <assert.h>
 #include <string.h>
 
