@@ -13,6 +13,23 @@ enum { ADDRESSES = 65536, NAME_SIZE = 8 };
 
 static Controller controller = {.unit = 247};
 
+// In the large maps, each reading is named for a number, which says where it lies.
+typedef char Name[NAME_SIZE];
+
+static henhouse_Text name_for(int number, Name storage) {
+  return (henhouse_Text){storage, snprintf(storage, NAME_SIZE, "%x", number), 0};
+}
+
+static int number_in(henhouse_Text name) {
+  Name terminated;
+  snprintf(terminated, sizeof terminated, "%.*s", SHOW(name));
+  return strtol(terminated, NULL, 16);
+}
+
+// Returns the `i`th of the numbers below `count`, in a scrambled order. Each comes up once, since
+// `count` is a power of two and 40503 is odd. It's 65536 over the golden ratio, so it mixes well.
+static int scrambled(size_t i, size_t count) { return i * 40503 % count; }
+
 static henhouse_ReplyOrBadReply ask(const henhouse_Request *request) {
   uint8_t bytes[MAX_FRAME];
   henhouse_U8Array8 frame = henhouse_Request_frame(request);
@@ -25,7 +42,7 @@ static henhouse_ReplyOrBadReply ask(const henhouse_Request *request) {
 // each one that comes back. A flag is named for its number, which gives its bank, address and bit.
 static void check_full_map(int max_registers, int bits, bool has_gaps, size_t expected_requests) {
   size_t flags = (size_t)2 * ADDRESSES * bits, count = 0, range_count = 0;
-  char (*names)[NAME_SIZE] = calloc(flags, NAME_SIZE);
+  Name *names = calloc(flags, NAME_SIZE);
   henhouse_Text *wanted = calloc(flags, sizeof *wanted);
   henhouse_Reading *readings = calloc(flags, sizeof *readings);
   henhouse_AddressRange *ranges = calloc(flags, sizeof *ranges);
@@ -34,7 +51,7 @@ static void check_full_map(int max_registers, int bits, bool has_gaps, size_t ex
 
   controller.max_registers = max_registers;
   for (size_t i = 0; i < flags; i++) {
-    int number = i * 40503 % flags;  // This visits each one, since `flags` is a power of two.
+    int number = scrambled(i, flags);
     int bank = number % 2, address = number / 2 % ADDRESSES, bit = number / 2 / ADDRESSES;
     henhouse_Bank its_bank = bank == HOLDING ? henhouse_Bank_holding : henhouse_Bank_input;
     controller.registers[bank][address] = rand();
@@ -44,7 +61,7 @@ static void check_full_map(int max_registers, int bits, bool has_gaps, size_t ex
       continue;
     }
 
-    wanted[count] = (henhouse_Text){names[i], snprintf(names[i], NAME_SIZE, "%x", number), 0};
+    wanted[count] = name_for(number, names[i]);
     readings[count] =
         (henhouse_Reading){wanted[count], its_bank, address, .format = FLAG(.bit = bit)};
     count++;
@@ -68,9 +85,7 @@ static void check_full_map(int max_registers, int bits, bool has_gaps, size_t ex
     assert(reply.kind == henhouse_ReplyOrBadReply_ok && reply.ok.kind == henhouse_Reply_samples);
     for (size_t j = 0; j < reply.ok.samples.size; j++) {
       henhouse_Sample sample = reply.ok.samples.data[j];
-      char name[NAME_SIZE];
-      snprintf(name, sizeof name, "%.*s", SHOW(sample.name));
-      int number = strtol(name, NULL, 16);
+      int number = number_in(sample.name);
       uint16_t word = controller.registers[number % 2][number / 2 % ADDRESSES];
       assert(sample.value.kind == henhouse_Value_flag && !was_seen[number]);
       assert(sample.value.flag == (word >> (number / 2 / ADDRESSES) & 1));
@@ -85,32 +100,73 @@ static void check_full_map(int max_registers, int bits, bool has_gaps, size_t ex
   free(was_seen);
 }
 
-// Decodes random frames of every size, most of them with a sound checksum and a plausible header.
-static void *decode_noise(void *request) {
-  uint8_t bytes[300];
-  unsigned seed = 1;
-  int accepted = 0;
-  for (int round = 0; round < 100000; round++) {
-    size_t size = round % 2 ? 13 : (size_t)round / 2 % sizeof bytes;
-    for (size_t i = 0; i < size; i++) bytes[i] = rand_r(&seed) >> 8;
-    if (rand_r(&seed) % 8) memcpy(bytes, (uint8_t[]){247, 3, 8}, 3);
-    if (size >= 2 && rand_r(&seed) % 8) seal(bytes, size - 2);
+typedef enum { BAD, GOOD, REFUSED } Verdict;
 
-    bool is_intact = frame_checksum(bytes, size) == 0 && size >= 5 && bytes[0] == 247;
-    bool is_data = is_intact && size == 13 && bytes[1] == 3 && bytes[2] == 8;
-    bool is_refusal = is_intact && size == 5 && bytes[1] == 0x83;
-    henhouse_ReplyOrBadReply reply = henhouse_Request_decode(request, (henhouse_Bytes){bytes, size});
-    assert((reply.kind == henhouse_ReplyOrBadReply_ok) == (is_data || is_refusal));
-    if (reply.kind != henhouse_ReplyOrBadReply_ok) continue;
-    accepted++;
-    henhouse_drop_Reply(&reply.ok);
+// A request to poll or to write, and how to make noise that's often close to its good reply.
+typedef struct {
+  const henhouse_Request *poll;        // Just one of these two is set.
+  const henhouse_WriteRequest *write;
+  uint8_t head[8];                     // The bytes that every good reply starts with.
+  size_t head_size, reply_size;
+  size_t piece_size;                   // The noise has or lacks this much of the head at a time.
+  int min_good;                        // More frames than this have to turn out good.
+} Noise;
+
+static Verdict library_verdict(const Noise *noise, henhouse_Bytes bytes) {
+  if (noise->write) {
+    henhouse_WriteReplyOrBadReply reply = henhouse_WriteRequest_check_reply(noise->write, bytes);
+    if (reply.kind == henhouse_WriteReplyOrBadReply_failed) return BAD;
+    return reply.ok.kind == henhouse_WriteReply_confirmed ? GOOD : REFUSED;
   }
 
-  assert(accepted > 30000);
+  henhouse_ReplyOrBadReply reply = henhouse_Request_decode(noise->poll, bytes);
+  if (reply.kind == henhouse_ReplyOrBadReply_failed) return BAD;
+  Verdict verdict = reply.ok.kind == henhouse_Reply_samples ? GOOD : REFUSED;
+  henhouse_drop_Reply(&reply.ok);
+  return verdict;
+}
+
+static Verdict expected_verdict(const Noise *noise, const uint8_t *bytes, size_t size) {
+  if (size < 5 || frame_checksum(bytes, size) != 0 || bytes[0] != noise->head[0]) return BAD;
+  if (size == noise->reply_size && memcmp(bytes, noise->head, noise->head_size) == 0) return GOOD;
+  if (size != 5 || bytes[1] != noise->head[1] + 0x80) return BAD;
+  return noise->write && (bytes[2] == 4 || bytes[2] == 5 || bytes[2] == 11) ? BAD : REFUSED;
+}
+
+// Tries random frames, most of them with a sound checksum. Every other one has a good reply's size,
+// and the rest go through every size.
+static void *try_noise(void *argument) {
+  const Noise *noise = argument;
+  uint8_t bytes[300];
+  unsigned seed = 1;
+  int good = 0;
+  for (int round = 0; round < 100000; round++) {
+    size_t size = round % 2 ? noise->reply_size : (size_t)round / 2 % sizeof bytes;
+    for (size_t i = 0; i < size; i++) bytes[i] = rand_r(&seed) >> 8;
+    for (size_t i = 0; i < noise->head_size; i += noise->piece_size) {
+      if (rand_r(&seed) % 8) memcpy(bytes + i, noise->head + i, noise->piece_size);
+    }
+    if (size >= 2 && rand_r(&seed) % 8) seal(bytes, size - 2);
+
+    Verdict verdict = library_verdict(noise, (henhouse_Bytes){bytes, size});
+    assert(verdict == expected_verdict(noise, bytes, size));
+    good += verdict == GOOD;
+  }
+
+  assert(good > noise->min_good);
   return NULL;
 }
 
-static void check_noise_on_several_threads(void) {
+// Runs all of these at once, each on four threads that share its request.
+static void try_noise_on_threads(Noise *noises, size_t count) {
+  pthread_t threads[4 * count];
+  for (size_t i = 0; i < COUNT(threads); i++) {
+    if (pthread_create(&threads[i], NULL, try_noise, &noises[i % count]) != 0) abort();
+  }
+  for (size_t i = 0; i < COUNT(threads); i++) pthread_join(threads[i], NULL);
+}
+
+static void check_poll_noise(void) {
   henhouse_RegisterMap map = {
       .unit = 247,
       .max_registers = 4,
@@ -124,12 +180,39 @@ static void check_noise_on_several_threads(void) {
       henhouse_plan(&map, (henhouse_TextSlice)LIST(henhouse_Text, TEXT("text"), TEXT("float")));
   assert(plan.kind == henhouse_RequestListOrPlanError_ok && plan.ok.size == 1);
 
-  pthread_t threads[4];
-  for (size_t i = 0; i < COUNT(threads); i++) {
-    if (pthread_create(&threads[i], NULL, decode_noise, &plan.ok.data[0]) != 0) abort();
-  }
-  for (size_t i = 0; i < COUNT(threads); i++) pthread_join(threads[i], NULL);
+  // A good reply has its unit, function and byte count, four registers, and the checksum.
+  Noise noise = {.poll = &plan.ok.data[0], .head = {247, 3, 8}, .head_size = 3,
+                 .reply_size = 3 + 2 * 4 + 2, .piece_size = 3, .min_good = 30000};
+  try_noise_on_threads(&noise, 1);
   henhouse_drop_RequestList(&plan.ok);
+}
+
+static void check_write_noise(void) {
+  henhouse_Reading readings[] = {
+      {TEXT("alarm"), henhouse_Bank_holding, 258, .writable = BETWEEN(0, 9),
+       .format = FLOAT(.scale = DIVIDED_BY(1))},
+      {TEXT("fan"), henhouse_Bank_holding, 260, .writable = BETWEEN(0, 1),
+       .format = FLAG(.bit = 9)},
+  };
+  henhouse_RegisterMap map = {
+      .unit = 247,
+      .max_registers = 2,
+      .max_write_registers = henhouse_max_write_registers,
+      .readings = {readings, COUNT(readings), 0},
+  };
+  henhouse_ChangeSlice changes = LIST(henhouse_Change, {TEXT("alarm"), 5}, {TEXT("fan"), 1});
+  henhouse_WriteRequestListOrWriteError plan = henhouse_plan_writes(&map, changes);
+  assert(plan.kind == henhouse_WriteRequestListOrWriteError_ok && plan.ok.size == 2);
+
+  // A confirmation is all head, apart from its checksum. Much of the noise is within a byte of it.
+  Noise noises[] = {
+      {.write = &plan.ok.data[0], .head = {247, 16, 1, 2, 0, 2}, .head_size = 6,
+       .reply_size = 8, .piece_size = 1, .min_good = 10000},
+      {.write = &plan.ok.data[1], .head = {247, 22, 1, 4, 0xfd, 0xff, 2, 0}, .head_size = 8,
+       .reply_size = 10, .piece_size = 1, .min_good = 10000},
+  };
+  try_noise_on_threads(noises, COUNT(noises));
+  henhouse_drop_WriteRequestList(&plan.ok);
 }
 
 // A daemon reads a refusal's worth of bytes first, so it mustn't get a value from just those.
@@ -258,9 +341,8 @@ static int send_write(const henhouse_WriteRequest *request, int address, int ste
 
   henhouse_NewValueList settings = henhouse_WriteRequest_settings(request);
   for (size_t i = 0; i < settings.size; i++, address += step) {
-    char name[NAME_SIZE];
-    snprintf(name, sizeof name, "%.*s", SHOW(settings.data[i].name));
-    assert(strtol(name, NULL, 16) == address && settings.data[i].value == number_for(address));
+    assert(number_in(settings.data[i].name) == address);
+    assert(settings.data[i].value == number_for(address));
   }
   henhouse_drop_NewValueList(&settings);
   return address;
@@ -269,7 +351,7 @@ static int send_write(const henhouse_WriteRequest *request, int address, int ste
 // Changes a setting of `width` registers at every `step`th holding address, in a scrambled order,
 // and polls them all back. The addresses between them are forbidden.
 static void check_full_write(int limit, int width, int step, size_t expected_requests) {
-  static char names[ADDRESSES][NAME_SIZE];
+  static Name names[ADDRESSES];
   static henhouse_Text wanted[ADDRESSES];
   static henhouse_Change changes[ADDRESSES];
   static henhouse_Reading readings[ADDRESSES];
@@ -280,7 +362,7 @@ static void check_full_write(int limit, int width, int step, size_t expected_req
   controller.max_registers = 125;
   controller.max_write_registers = limit;
   for (size_t i = 0; i < ADDRESSES; i++) {
-    int address = i * 40503 % ADDRESSES;
+    int address = scrambled(i, ADDRESSES);
     controller.registers[HOLDING][address] = rand();
     controller.is_forbidden[HOLDING][address] = address % step >= width;
     if (controller.is_forbidden[HOLDING][address]) {
@@ -288,7 +370,7 @@ static void check_full_write(int limit, int width, int step, size_t expected_req
     }
     if (address % step != 0) continue;
 
-    wanted[count] = (henhouse_Text){names[i], snprintf(names[i], NAME_SIZE, "%x", address), 0};
+    wanted[count] = name_for(address, names[i]);
     changes[count] = (henhouse_Change){wanted[count], number_for(address)};
     readings[count] = (henhouse_Reading){
         wanted[count], henhouse_Bank_holding, address, .writable = BETWEEN(-3000, 3000),
@@ -340,7 +422,7 @@ static void check_full_write(int limit, int width, int step, size_t expected_req
 static void check_full_switch(uint16_t named) {
   enum { FLAGS = 16 * ADDRESSES };
   static uint16_t asked[ADDRESSES], before[ADDRESSES];
-  char (*names)[NAME_SIZE] = calloc(FLAGS, NAME_SIZE);
+  Name *names = calloc(FLAGS, NAME_SIZE);
   henhouse_Change *changes = calloc(FLAGS, sizeof *changes);
   henhouse_Reading *readings = calloc(FLAGS, sizeof *readings);
   assert(names && changes && readings);
@@ -354,8 +436,8 @@ static void check_full_switch(uint16_t named) {
 
   size_t count = 0;
   for (size_t i = 0; i < FLAGS; i++) {
-    int number = i * 40503 % FLAGS, address = number / 16, bit = number % 16;
-    henhouse_Text name = {names[i], snprintf(names[i], NAME_SIZE, "%x", number), 0};
+    int number = scrambled(i, FLAGS), address = number / 16, bit = number % 16;
+    henhouse_Text name = name_for(number, names[i]);
     readings[i] = (henhouse_Reading){name, henhouse_Bank_holding, address,
                                      .writable = BETWEEN(0, 1), .format = FLAG(.bit = bit)};
     if (named >> bit & 1) changes[count++] = (henhouse_Change){name, asked[address] >> bit & 1};
@@ -383,9 +465,7 @@ static void check_full_switch(uint16_t named) {
       if (!(named >> bit & 1)) continue;
       assert(listed < settings.size);
       henhouse_NewValue setting = settings.data[listed++];
-      char name[NAME_SIZE];
-      snprintf(name, sizeof name, "%.*s", SHOW(setting.name));
-      assert(strtol(name, NULL, 16) == 16 * address + bit && setting.value == (after >> bit & 1));
+      assert(number_in(setting.name) == 16 * address + bit && setting.value == (after >> bit & 1));
     }
     assert(listed == settings.size);
     henhouse_drop_NewValueList(&settings);
@@ -398,12 +478,12 @@ static void check_full_switch(uint16_t named) {
 // The check for overlaps would take minutes if it tried each pair, or each register of each text.
 static void check_widest_overlaps(void) {
   enum { HALF = ADDRESSES / 2, READINGS = 16 * ADDRESSES };
-  char (*names)[NAME_SIZE] = calloc(READINGS, NAME_SIZE);
+  Name *names = calloc(READINGS, NAME_SIZE);
   henhouse_Reading *readings = calloc(READINGS, sizeof *readings);
   assert(names && readings);
 
   for (int i = 0; i < READINGS; i++) {
-    henhouse_Text name = {names[i], snprintf(names[i], NAME_SIZE, "%x", i), 0};
+    henhouse_Text name = name_for(i, names[i]);
     henhouse_Reading setting = {name, henhouse_Bank_holding, i, .writable = BETWEEN(0, 9),
                                 .format = INTEGER(.scale = DIVIDED_BY(1))};
     henhouse_Reading text = {name, henhouse_Bank_holding, HALF,
@@ -432,89 +512,22 @@ static void check_widest_overlaps(void) {
   free(names), free(readings);
 }
 
-// A request, and its confirmation without the checksum.
-typedef struct {
-  const henhouse_WriteRequest *request;
-  uint8_t confirmation[8];
-  size_t size;
-} Awaited;
-
-// Checks random frames of every size against a write. Many are within a byte of its confirmation.
-static void *check_write_noise(void *argument) {
-  const Awaited *awaited = argument;
-  const uint8_t *confirmation = awaited->confirmation;
-  uint8_t bytes[300];
-  unsigned seed = 1;
-  int confirmed = 0;
-  for (int round = 0; round < 100000; round++) {
-    size_t size = round % 2 ? awaited->size + 2 : (size_t)round / 2 % sizeof bytes;
-    for (size_t i = 0; i < size; i++) bytes[i] = rand_r(&seed) >> 8;
-    for (size_t i = 0; i < awaited->size; i++) {
-      if (rand_r(&seed) % 8) bytes[i] = confirmation[i];
-    }
-    if (size >= 2 && rand_r(&seed) % 8) seal(bytes, size - 2);
-
-    bool is_intact = frame_checksum(bytes, size) == 0 && size >= 5 && bytes[0] == 247;
-    bool is_confirmation =
-        is_intact && size == awaited->size + 2 && memcmp(bytes, confirmation, awaited->size) == 0;
-    bool is_refusal = is_intact && size == 5 && bytes[1] == confirmation[1] + 0x80 &&
-                      bytes[2] != 4 && bytes[2] != 5 && bytes[2] != 11;
-    henhouse_WriteReplyOrBadReply reply =
-        henhouse_WriteRequest_check_reply(awaited->request, (henhouse_Bytes){bytes, size});
-    assert((reply.kind == henhouse_WriteReplyOrBadReply_ok) == (is_confirmation || is_refusal));
-    if (reply.kind != henhouse_WriteReplyOrBadReply_ok) continue;
-    assert((reply.ok.kind == henhouse_WriteReply_confirmed) == is_confirmation);
-    confirmed += is_confirmation;
-  }
-
-  assert(confirmed > 10000);
-  return NULL;
-}
-
-static void check_write_noise_on_several_threads(void) {
-  henhouse_Reading readings[] = {
-      {TEXT("alarm"), henhouse_Bank_holding, 258, .writable = BETWEEN(0, 9),
-       .format = FLOAT(.scale = DIVIDED_BY(1))},
-      {TEXT("fan"), henhouse_Bank_holding, 260, .writable = BETWEEN(0, 1),
-       .format = FLAG(.bit = 9)},
-  };
-  henhouse_RegisterMap map = {
-      .unit = 247,
-      .max_registers = 2,
-      .max_write_registers = henhouse_max_write_registers,
-      .readings = {readings, COUNT(readings), 0},
-  };
-  henhouse_ChangeSlice changes = LIST(henhouse_Change, {TEXT("alarm"), 5}, {TEXT("fan"), 1});
-  henhouse_WriteRequestListOrWriteError plan = henhouse_plan_writes(&map, changes);
-  assert(plan.kind == henhouse_WriteRequestListOrWriteError_ok && plan.ok.size == 2);
-
-  Awaited awaited[] = {
-      {&plan.ok.data[0], {247, 16, 1, 2, 0, 2}, 6},
-      {&plan.ok.data[1], {247, 22, 1, 4, 0xfd, 0xff, 2, 0}, 8},
-  };
-  pthread_t threads[8];
-  for (size_t i = 0; i < COUNT(threads); i++) {
-    if (pthread_create(&threads[i], NULL, check_write_noise, &awaited[i % 2]) != 0) abort();
-  }
-  for (size_t i = 0; i < COUNT(threads); i++) pthread_join(threads[i], NULL);
-  henhouse_drop_WriteRequestList(&plan.ok);
-}
-
 int main(void) {
   check_forgotten_scale();
   check_map_without_settings();
   check_values_outside_their_types();
   check_reply_sizes();
-  check_noise_on_several_threads();
+  check_poll_noise();
+  check_write_noise();
   check_full_map(1, 1, false, 2 * ADDRESSES);
   check_full_map(125, 1, true, ADDRESSES);
   check_full_map(125, 16, false, 2 * ((ADDRESSES + 124) / 125));
-  check_write_noise_on_several_threads();
   check_full_write(1, 1, 1, ADDRESSES);
   check_full_write(123, 1, 2, ADDRESSES / 2);
   check_full_write(123, 1, 1, (ADDRESSES + 122) / 123);
   check_full_write(123, 2, 2, (ADDRESSES + 121) / 122);
-  check_full_switch(0x8109);
+  // These are both end bits, and one more in each byte, with bits between that have to be kept.
+  check_full_switch(1 << 15 | 1 << 8 | 1 << 3 | 1 << 0);
   check_full_switch(0xffff);
   check_widest_overlaps();
   return EXIT_SUCCESS;
