@@ -37,6 +37,9 @@ expect_error() {
   echo "$message" | diff - $out/error.txt
 }
 
+# readme.sh runs this one, but without these warnings.
+compile hosts/c/first_poll.c
+
 compile hosts/c/poll.c
 expect_output 0 poll <<'END'
 request 11 03 00 00 00 0b 06 9d
