@@ -142,7 +142,7 @@ fn RegisterMap.check_settings(self) fails BadMap {
 
   var registers = RegisterOwners {}, bits = BitOwners {}
   for at, reading in @readings {
-    invariant @has_sound_settings_before(at)
+    // The owners stand for all the settings so far, so a new one need only be held against them.
     invariant registers.are_of(@readings, at) and bits.are_of(@readings, at)
 
     range = reading.writable else continue
@@ -189,20 +189,6 @@ spec fn RegisterMap.has_sound_settings(self) -> Bool {
     if reading.writable is not none { reading.is_setting() and 1 <= @max_write_registers <= 123 }
   }
     and every j in 0..@readings.size {
-      every i in 0..j { not are_overlapping_settings(@readings[i], @readings[j]) }
-    }
-}
-
-// The same, of just the readings before `end`.
-spec fn RegisterMap.has_sound_settings_before(self, end: Int) -> Bool {
-  require end <= @readings.size
-
-  every i in 0..end {
-    if @readings[i].writable is not none {
-      @readings[i].is_setting() and 1 <= @max_write_registers <= 123
-    }
-  }
-    and every j in 0..end {
       every i in 0..j { not are_overlapping_settings(@readings[i], @readings[j]) }
     }
 }

@@ -38,9 +38,9 @@ pub fn WriteRequest.for_first_numbers(unit: Unit, pending: [Accepted], limit: In
       and next.effect is :words(more)
       and next.start() == start + words.size
       and words.size + more.size <= limit {
-    invariant 0 <= taken <= pending.size and words.size <= limit
     invariant start + words.size == if taken == 0 { start } else { pending[taken - 1].end() }
-    invariant are_adjacent_numbers(pending[..taken])
+
+    // So each number that's been taken is in the words, at its own address.
     invariant every each in pending[..taken] { carries(words, start, each) }
 
     words.extend(more)
@@ -63,7 +63,6 @@ pub fn WriteRequest.for_first_flags(unit: Unit, pending: [Accepted]) -> WriteReq
   while pending.get(taken) is some(next)
       and next.effect is :switch(switch)
       and next.start() == start {
-    invariant 0 <= taken <= pending.size
     invariant are_flags_of_one_register(pending[..taken]) and switches(masks, pending[..taken])
 
     mask = u16(1) << switch.bit

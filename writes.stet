@@ -146,7 +146,6 @@ fn check_reach(map: RegisterMap, accepted: [Accepted]) fails WriteError {
 
   var forbidden = ForbiddenWalk(map, :holding)
   for at, each in accepted {
-    invariant forbidden.is_of(map, :holding)
     invariant at == accepted.size or forbidden.address <= accepted[at].start()
 
     if each.setting.format.registers() > map.max_write_registers {

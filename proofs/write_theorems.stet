@@ -115,7 +115,18 @@ pub proof fn only_named_bits_change(
       :words(words) => if request.write.start <= address < request.write.start + words.size {
         numbers_have_no_gap(request.accepted, address, request.accepted.size)
       }
-      :masks(masks) => masks_pick_bits(masks, before, bit)
+      :masks(masks) => {
+        masks_pick_bits(masks, before, bit)
+
+        // Only a bit that's 0 in the AND mask can change, and that's one of the request's flags.
+        prove if 0 <= bit <= 15 and not is_set(masks.and_mask, bit) {
+          any each in request.accepted {
+            each.start() == request.write.start
+              and each.setting.format is :flag(flag)
+              and flag.bit == bit
+          }
+        }
+      }
     }
   }
 }
